@@ -1,0 +1,31 @@
+import ./samples { tally_of }
+
+test "rows are sorted and merged, and those with no files are dropped" {
+  tally = Tally.parse("size,count\n30,1\n0,2\n20,0\n30,4\n")
+  expect tally.entries == [Entry { size: 0, count: 2 }, Entry { size: 30, count: 5 }]
+  expect tally.files == 7
+  expect tally.bytes() == 150
+}
+
+test "columns are found by name" {
+  expect Tally.parse("\u{feff}kind,count,size\r\nphoto,2,900\r\n\r\n") == tally_of([(900, 2)])
+}
+
+test "a tally needs a file" {
+  expect Tally.parse(each("size,count\n", "size,count\n5,0\n")) fails Problem.no_files
+}
+
+test "a number that isn't a size or a count is refused with its line" {
+  row = each("-1,1", "1,-1", "1.5,1", "1k,1", "1,", "4611686018427387905,1")
+  expect Tally.parse("size,count\n1,1\n{row}\n") fails csv.RecordError { line: 3, .. }
+}
+
+test "a thousands separator isn't taken for the end of the size" {
+  expect Tally.parse("size,count\n1,024,7\n") fails csv.ParseError { line: 2, .. }
+}
+
+test "the largest totals are exact, and one more file is refused" {
+  most = Int.max_value()
+  expect tally_of([(max_size, most)]).bytes() == i128(max_size) * most
+  expect tally_of([(max_size, most), (1, 1)]) fails Problem.too_many_files
+}
