@@ -1,0 +1,69 @@
+// The ways to round a file's size upward.
+import ./tally { FileSize }
+
+// No size has more than 63 binary digits.
+pub type Digits = Int where 1 <= it <= 63
+
+pub type Boundaries = List<FileSize> where every i in 1..it.size { it[i - 1] < it[i] }
+
+pub type Rounding = leading_digits(Digits) | custom(Boundaries)
+
+// Whether a number's binary digits are all 0 after the first `digits`.
+fn has_digits(size: FileSize, digits: Digits) -> Bool {
+  lowest_one = size & -size
+  size == 0 or (size >> digits) < lowest_one
+}
+
+fn keep_leading_digits(size: FileSize, digits: Digits) -> FileSize {
+  claim result >= size by bits
+  claim has_digits(result, digits) by bits
+
+  dropped = (1 << (size >> digits).bit_width()) - 1
+  (size + dropped) & ~dropped
+}
+
+pub proof fn leading_digits_add_the_least(size: FileSize, other: FileSize, digits: Digits) {
+  require size <= other, has_digits(other, digits)
+  claim keep_leading_digits(size, digits) <= other by bits
+}
+
+// The step to which a file of this size is padded. Above the last custom step, that's the next
+// power of two.
+pub fn Rounding.pad(self, size: FileSize) -> FileSize {
+  claim never panics
+  claim result >= size
+
+  match self {
+    :leading_digits(digits) => keep_leading_digits(size, digits)
+    :custom(boundaries) => {
+      boundaries.get(boundaries.partition_point(step => step < size))
+        else keep_leading_digits(size, 1)
+    }
+  }
+}
+
+// A file is never padded past a size to which some other file is padded.
+proof fn no_step_is_skipped(rounding: Rounding, size: FileSize, other: FileSize) {
+  require size <= rounding.pad(other)
+  claim rounding.pad(size) <= rounding.pad(other)
+
+  match rounding {
+    :leading_digits(digits) => leading_digits_add_the_least(size, rounding.pad(other), digits)
+    :custom(boundaries) => if boundaries.all(step => step < other) {
+      leading_digits_add_the_least(size, rounding.pad(other), 1)
+    }
+  }
+}
+
+pub proof fn padding_again_changes_nothing(rounding: Rounding, size: FileSize) {
+  claim rounding.pad(rounding.pad(size)) == rounding.pad(size)
+
+  no_step_is_skipped(rounding, rounding.pad(size), size)
+}
+
+pub proof fn padding_keeps_order(rounding: Rounding, small: FileSize, large: FileSize) {
+  require small <= large
+  claim rounding.pad(small) <= rounding.pad(large)
+
+  no_step_is_skipped(rounding, small, large)
+}

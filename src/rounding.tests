@@ -1,0 +1,29 @@
+import ./tally { max_size }
+
+test "three leading digits" {
+  rounding = Rounding.leading_digits(3)
+  sizes: List<FileSize> = [0, 1, 7, 8, 9, 15, 896, 897, 1025]
+  expect sizes.map(size => rounding.pad(size)) == [0, 1, 7, 8, 10, 16, 896, 1024, 1280]
+}
+
+test "leading digits agree with counting upward in written binary" {
+  digits = each(1..=10)
+  for size in 0..=600 {
+    var expected = size
+    while (expected.to_radix(2).find_last('1') else 0) >= digits { expected += 1 }
+    expect keep_leading_digits(size, digits) == expected
+  }
+}
+
+test "the largest sizes stay in range" {
+  expect keep_leading_digits(max_size, each(1, 62, 63)) == max_size
+  expect keep_leading_digits(max_size / 2 + 1, 1) == max_size
+  expect keep_leading_digits(max_size - 1, 61) == max_size
+  expect keep_leading_digits(max_size - 1, 62) == max_size - 1
+}
+
+test "custom steps, and powers of two above them" {
+  rounding = Rounding.custom([100, 130, 250])
+  sizes: List<FileSize> = [0, 100, 101, 130, 131, 250, 251, 257]
+  expect sizes.map(size => rounding.pad(size)) == [100, 100, 130, 130, 250, 250, 256, 512]
+}
