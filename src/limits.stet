@@ -1,0 +1,54 @@
+// What the volunteers ask of a plan.
+import big { Integer }
+import ./tally { FileSize }
+
+pub type GroupSize = Int where 1 <= it
+
+pub data Limits { header: FileSize, ceiling: Ceiling, min_group: GroupSize }
+
+pub type Percent = Decimal(4)
+
+// The most overhead that's allowed on the whole tally.
+pub type Ceiling = bytes(Int) | percent(Percent)
+
+// The unit is required, so that 10 can't be meant as one and read as the other.
+pub Ceiling is Shown, FromText {
+  misfit = "must be a percentage with up to 4 decimals, such as 12.5%, or bytes, such as 4096B"
+
+  fn text(self) -> Text {
+    match self {
+      :bytes(bytes) => "{bytes}B"
+      :percent(percent) => "{percent.text().without_trailing_zeros()}%"
+    }
+  }
+
+  fn read(text: Str) -> Ceiling? {
+    if text.starts_with("-") { return none }
+    if text.strip_suffix("%") is some(number) { return :percent(try Percent.read(number)) }
+    :bytes(try text.strip_suffix("B")?.to_int())
+  }
+}
+
+// The most whole bytes of overhead that are allowed on files that add up to `original` bytes.
+pub fn Ceiling.allowance(self, original: i128) -> Integer {
+  match self {
+    :bytes(bytes) => Integer.from_int(bytes)
+    :percent(percent) => {
+      millionths = Integer.from_i128(original).mul_int(percent.units)
+      millionths.div_rounded(Integer.from_int(1_000_000), :floor) else panic("a million isn't 0")
+    }
+  }
+}
+
+pub spec fn Ceiling.is_met(self, overhead: Int, original: Int) -> Bool {
+  match self {
+    :bytes(bytes) => overhead <= bytes
+    :percent(percent) => overhead * 100 * 10_000 <= original * percent.units
+  }
+}
+
+pub fn Ceiling.allows(self, overhead: i128, original: i128) -> Bool {
+  claim result == @is_met(overhead, original)
+
+  Integer.from_i128(overhead).compare(@allowance(original)) <= 0
+}

@@ -1,0 +1,25 @@
+test "a ceiling prints as it was written" {
+  text = each("0%", "10%", "12.5%", "0.0001%", "300%", "0B", "4096B")
+  expect Ceiling.read(text)?.text() == text
+}
+
+test "a ceiling needs a unit, and is never negative or rounded" {
+  text = each("", "10", "%", "B", "-1%", " -1%", "-1B", "1.5B", "4KB", "0.00005%", "10%%")
+  expect Ceiling.read(text) is none
+}
+
+test "overhead may reach the ceiling, and not pass it by a byte" {
+  expect Ceiling.bytes(50).allows(50, 7) and not Ceiling.bytes(50).allows(51, 7)
+  expect Ceiling.percent(12.5).allows(125, 1000) and not Ceiling.percent(12.5).allows(126, 1000)
+  expect not Ceiling.percent(12.5).allows(125, 999)
+}
+
+test "a percentage of nothing allows nothing" {
+  expect Ceiling.percent(900).allows(0, 0) and not Ceiling.percent(900).allows(1, 0)
+}
+
+test "huge totals are compared exactly" {
+  most = i128.max_value()
+  expect Ceiling.percent(100).allows(most, most) and not Ceiling.percent(100).allows(most, most - 1)
+  expect Ceiling.percent(1_000_000).allows(most, most)
+}
