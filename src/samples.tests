@@ -5,3 +5,22 @@ import ./tally { Entry, FileCount, FileSize, Tally }
 pub fn tally_of(pairs: [(FileSize, FileCount)]) -> Tally {
   Tally(pairs.map(((size, count)) => Entry { size, count }))
 }
+
+// This has 15 files, which add up to 2,230 bytes.
+pub fn small_tally() -> Tally {
+  tally_of([(90, 3), (100, 2), (120, 4), (130, 1), (200, 2), (250, 3)])
+}
+
+// The numbers are small so that generated sizes repeat, share steps and tie.
+pub type SmallSize = Int where 0 <= it <= 70
+pub type SmallCount = Int where 1 <= it <= 12
+pub type SmallRows = List<(SmallSize, SmallCount)> where 1 <= it.size <= 9
+
+pub fn generated_tally(rows: SmallRows) -> Tally {
+  Tally(rows.map(((size, count)) => Entry { size, count }))
+}
+
+// Returns one size for each file.
+pub fn files_in(rows: SmallRows) -> List<SmallSize> {
+  rows.flat_map(((size, count)) => List.filled(count, size))
+}

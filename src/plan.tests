@@ -1,0 +1,54 @@
+import ./limits { GroupSize, Percent }
+import ./samples {
+  SmallCount, SmallRows, SmallSize, files_in, generated_tally, small_tally, tally_of,
+}
+import ./tally { max_size }
+
+fn three_steps(ceiling: Int, min_group: GroupSize) -> Plan {
+  limits = Limits { header: 4, ceiling: :bytes(ceiling), min_group }
+  Plan(small_tally(), :custom([50, 100, 130, 250]), limits)
+}
+
+test "measures each step, and leaves out an empty one" {
+  plan = three_steps(230, 5)
+  expect plan.steps == [
+    Step { size: 100, files: 5, padding: 30 },
+    Step { size: 130, files: 5, padding: 40 },
+    Step { size: 250, files: 5, padding: 100 },
+  ]
+  expect plan.padding == 170 and plan.overhead == 230 and plan.smallest_group() == 5
+}
+
+test "one byte or one file decides the verdict" {
+  expect three_steps(230, 5).verdict == :accepted
+  expect three_steps(229, 5).verdict == :over_ceiling
+  expect three_steps(230, 6).verdict == :thin
+  expect three_steps(229, 6).verdict == :over_and_thin
+}
+
+test "agrees with padding one file at a time" (
+  rows: SmallRows,
+  header: SmallSize,
+  percent: u8,
+  min_group: SmallCount,
+) {
+  rounding = each(Rounding.leading_digits(1), :leading_digits(3), :custom([0, 10, 45]))
+  limits = Limits { header, ceiling: :percent(Percent.units(Int(percent) * 10_000)), min_group }
+  plan = Plan(generated_tally(rows), rounding, limits)
+
+  files = files_in(rows)
+  sent = files.map(size => rounding.pad(size) + header)
+  overhead = sent.sum() - files.sum()
+  groups = sent.map(length => sent.count(other => other == length))
+  expect plan.overhead == overhead
+  expect plan.smallest_group() == groups.min()
+  expect (plan.verdict == :accepted)
+    == (overhead * 100 <= files.sum() * percent and groups.all(group => group >= min_group))
+}
+
+test "the largest overhead is exact" {
+  most = Int.max_value()
+  limits = Limits { header: max_size, ceiling: :percent(100), min_group: most }
+  plan = Plan(tally_of([(0, most)]), :custom([max_size]), limits)
+  expect plan.overhead == i128(max_size) * most * 2 and plan.verdict == :over_ceiling
+}
