@@ -58,7 +58,7 @@ test "agrees with the plain search on long, uneven tallies" {
   for min_group in [2, 30, 500, tally.files / 5, tally.files / 2] {
     limits = Limits { header: 0, ceiling: :bytes(0), min_group }
     plan = Plan(tally, :custom(cheapest_boundaries(tally, min_group)), limits)
-    expect plan.smallest_group() >= min_group
+    expect plan.smallest_group >= min_group
     expect Int(plan.padding) == plain_least_padding(tally.entries, min_group)
   }
 }

@@ -11,12 +11,12 @@ fn three_steps(ceiling: Int, min_group: GroupSize) -> Plan {
 
 test "measures each step, and leaves out an empty one" {
   plan = three_steps(230, 5)
-  expect plan.steps == [
+  expect fill_steps(small_tally(), plan.rounding) == [
     Step { size: 100, files: 5, padding: 30 },
     Step { size: 130, files: 5, padding: 40 },
     Step { size: 250, files: 5, padding: 100 },
   ]
-  expect plan.padding == 170 and plan.overhead == 230 and plan.smallest_group() == 5
+  expect plan.padding == 170 and plan.overhead == 230 and plan.smallest_group == 5
 }
 
 test "one byte or one file decides the verdict" {
@@ -41,7 +41,9 @@ test "agrees with padding one file at a time" (
   overhead = sent.sum() - files.sum()
   groups = sent.map(length => sent.count(other => other == length))
   expect plan.overhead == overhead
-  expect plan.smallest_group() == groups.min()
+  expect plan.smallest_group == groups.min()
+  expect plan.used_steps == Set.of(sent).size
+  expect plan.exposed_files == groups.count(group => group < min_group)
   expect (plan.verdict == :accepted)
     == (overhead * 100 <= files.sum() * percent and groups.all(group => group >= min_group))
 }
