@@ -1,0 +1,72 @@
+// Chooses the designs to compare, and makes a plan for each.
+import ./limits { GroupSize, Limits }
+import ./optimizer
+import ./plan { Plan }
+import ./rounding { Digits }
+import ./tally { Tally }
+
+pub type Design =
+  | digits(Digits)
+  | least_waste  // The cheapest custom steps that give the minimum group.
+  | most_cover   // The cheapest custom steps that give the largest groups within the ceiling.
+
+pub Design is Shown {
+  fn text(self) -> Text {
+    match self {
+      :digits(digits) => "digits-{digits}"
+      :least_waste => "least-waste"
+      :most_cover => "most-cover"
+    }
+  }
+}
+
+pub data Candidate { design: Design, plan: Plan }
+
+fn cheapest_plan(tally: Tally, limits: Limits, group: GroupSize) -> Plan {
+  Plan(tally, :custom(optimizer.cheapest_boundaries(tally, group)), limits)
+}
+
+// Larger groups never cost less, so this can bisect. It's none if the headers alone cost too much.
+fn largest_affordable_group(tally: Tally, limits: Limits) -> GroupSize? {
+  GroupSize.of(tally.files.partition_point(smaller => {
+    cheapest_plan(tally, limits, smaller + 1).verdict.is_within_ceiling
+  }))
+}
+
+// Where a custom design can't reach its aim, its plan is the nearest miss, with a verdict to match.
+pub fn Candidate.new(design: Design, tally: Tally, limits: Limits) -> Candidate {
+  plan = match design {
+    :digits(digits) => Plan(tally, :leading_digits(digits), limits)
+    :least_waste => cheapest_plan(tally, limits, min(limits.min_group, tally.files))
+    :most_cover => cheapest_plan(tally, limits, largest_affordable_group(tally, limits) else 1)
+  }
+
+  Candidate { design, plan }
+}
+
+// Each further digit only splits steps. So this stops at a plan that's cheap enough but thin, or
+// that has no padding left to save.
+fn digit_candidates(tally: Tally, limits: Limits) -> List<Candidate> {
+  var candidates = List<Candidate>()
+  loop {
+    candidate = Candidate(:digits(candidates.size + 1), tally, limits)
+    candidates.push(candidate)
+    if candidate.plan.verdict is :thin or candidate.plan.padding == 0 { return candidates }
+  }
+}
+
+pub data Comparison { by_digits: List<Candidate>, least_waste: Candidate, most_cover: Candidate }
+
+pub fn Comparison.new(tally: Tally, limits: Limits) -> Comparison {
+  Comparison {
+    by_digits: digit_candidates(tally, limits),
+    least_waste: Candidate(:least_waste, tally, limits),
+    most_cover: Candidate(:most_cover, tally, limits),
+  }
+}
+
+pub fn Comparison.all(self) -> List<Candidate> { @by_digits + [@least_waste, @most_cover] }
+
+pub fn Comparison.accepted(self) -> List<Candidate> {
+  @all().filter(candidate => candidate.plan.verdict is :accepted)
+}
