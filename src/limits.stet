@@ -52,3 +52,12 @@ pub fn Ceiling.allows(self, overhead: i128, original: i128) -> Bool {
 
   Integer.from_i128(overhead).compare(@allowance(original)) <= 0
 }
+
+// Overhead as a percentage of `original`, or none if that's 0. It's rounded up to a ceiling's four
+// decimals, so a plan that's over the ceiling never looks as if it's within it.
+pub fn percent_text(overhead: i128, original: i128) -> Text? {
+  scaled = Integer.from_i128(overhead).mul_int(1_000_000)
+  millionths = try scaled.div_rounded(Integer.from_i128(original), :ceiling)
+  digits = millionths.decimal().pad_start(5, '0')
+  "{digits[..digits.size - 4]}.{digits[digits.size - 4..]}%"
+}

@@ -23,3 +23,22 @@ test "huge totals are compared exactly" {
   expect Ceiling.percent(100).allows(most, most) and not Ceiling.percent(100).allows(most, most - 1)
   expect Ceiling.percent(1_000_000).allows(most, most)
 }
+
+test "percentages are rounded up" {
+  expect percent_text(0, 7) == "0.0000%"
+  expect percent_text(1, 3) == "33.3334%"
+  expect percent_text(1, i128.max_value()) == "0.0001%"
+  expect percent_text(i128.max_value(), 1) == "{i128.max_value()}00.0000%"
+  expect percent_text(5, 0) is none
+}
+
+test "a printed percentage is the lowest ceiling that allows its overhead" (
+  overhead: u32,
+  bytes: u32,
+) {
+  original = i128(bytes) + 1
+  text = percent_text(overhead, original) else panic("the original isn't 0")
+  some(:percent(percent)) = Ceiling.read(text) else panic("it should read as a percentage")
+  expect Ceiling.percent(percent).allows(overhead, original)
+  expect not Ceiling.percent(percent - 0.0001).allows(overhead, original)
+}

@@ -2,15 +2,27 @@
 import cli
 import io
 import system
-import ./tally { Problem, Tally }
+import ./comparison { Comparison }
+import ./limits { Ceiling, GroupSize, Limits }
+import ./report
+import ./tally { FileSize, Problem, Tally }
 
 // Plans the steps to which a messenger rounds attachment sizes upward.
 data Options {
   tally: cli.FileOrDash,  // CSV with the columns size and count, or - for standard input
+  ceiling: Ceiling,       // the most padding and headers, as in 12.5% or 4096B
+  min_group: GroupSize,   // the fewest files that give each other cover
+  header: FileSize = 0,   // the bytes that are sent with each padded file
 }
 
-Options is cli.Cli { tally as "TALLY" }
+Options is cli.Cli {
+  tally as "TALLY",
+  ceiling as "--ceiling LIMIT",
+  min_group as "--min-group FILES",
+  header as "--header BYTES"
+}
 
+const none_accepted: u8 = 1
 const bad_input: u8 = 2
 const lost_output: u8 = 3
 
@@ -30,9 +42,11 @@ fn main() -> u8 {
     return io.report(bad_input, "padplan: {system.unquoted_line(e.message)}")
   }
 
-  io.write_stdout("Tally: {tally.files} files, {tally.bytes()} bytes\n") catch e {
+  limits = Limits { header: options.header, ceiling: options.ceiling, min_group: options.min_group }
+  comparison = Comparison(tally, limits)
+  io.write_stdout(report.render(tally, limits, comparison)) catch e {
     return io.report(lost_output, "padplan: the report is incomplete: {e}")
   }
 
-  0
+  if comparison.accepted().is_empty() { none_accepted } else { 0 }
 }

@@ -11,18 +11,78 @@ fn refusal(message: Str) -> CommandResult {
   CommandResult { exit_code: 2, stderr: "padplan: {message}\n" }
 }
 
-test "reads a file or standard input" with scenarios {
+const options = "--ceiling 20% --min-group 3 --header 4"
+
+const summary = """
+  Tally:          15 files, 2,230 bytes
+  Headers:        4 bytes each, 60 in all
+  Ceiling:        446 bytes (20%) of padding and headers
+  Minimum group:  3 files
+
+  Plan         Steps  Smallest  Thin  Overhead     Share  Verdict
+  digits-1         2         6     0       518  23.2287%  over ceiling
+  digits-2         4         1     1       358  16.0539%  thin
+  least-waste      4         3     0       160   7.1749%  accepted
+  most-cover       2         6     0       410  18.3857%  accepted
+
+  Accepted: least-waste, most-cover
+
+  """
+
+test "reports on a file or standard input" with scenarios {
   with_tool(() => {
-    expect run_command("sizes.csv") == CommandResult { stdout: "Tally: 15 files, 2230 bytes\n" }
-    expect run_command("-", input: sizes) == run_command("sizes.csv")
+    expect run_command("sizes.csv {options}") == CommandResult { stdout: summary }
+    expect run_command("- {options}", input: sizes) == run_command("sizes.csv {options}")
+  })
+}
+
+fn expect_rejection(arguments: Str, cost: Str, cover: Str) {
+  run = run_command("sizes.csv --header 4 {arguments}")
+  expect run.exit_code == 1
+  expect run.stdout.contains("\nNo plan is accepted.\n{cost}\n{cover}\n")
+}
+
+test "says what would have to change if no plan is accepted" with scenarios {
+  with_tool(() => {
+    expect_rejection(
+      "--ceiling 229B --min-group 5",
+      "Groups of 5 files need a ceiling of 230 bytes.",
+      "This ceiling allows a minimum group of 3 files.",
+    )
+    expect run_command("sizes.csv --header 4 --ceiling 230B --min-group 5").exit_code == 0
+    expect run_command("sizes.csv --header 4 --ceiling 229B --min-group 3").exit_code == 0
+    expect_rejection(
+      "--ceiling 59B --min-group 16",
+      "The tally has only 15 files, which is less than the minimum group.",
+      "The headers alone are over this ceiling.",
+    )
+  })
+}
+
+test "empty files have no percentage" with scenarios {
+  with_tool(() => {
+    run = run_command("- --ceiling 0% --min-group 1", input: "size,count\n0,1\n")
+    expect run.exit_code == 0
+    expect run.stdout.starts_with("Tally:          1 file, 0 bytes\n")
+    expect run.stdout.contains("most-cover       1         1     0         0      -  accepted\n")
   })
 }
 
 test "says what's wrong with a tally" with scenarios {
   with_tool(() => {
     write_file("photo.jpg", [0xff, 0xd8])
-    expect run_command("photo.jpg") == refusal("the tally isn't UTF-8 text")
-    expect run_command("gone.csv") == refusal(`"gone.csv": no such file or folder`)
-    expect run_command("-", input: "size,count\n") == refusal("the tally has no files")
+    expect run_command("photo.jpg {options}") == refusal("the tally isn't UTF-8 text")
+    expect run_command("gone.csv {options}") == refusal(`"gone.csv": no such file or folder`)
+    expect run_command("- {options}", input: "size,count\n") == refusal("the tally has no files")
+  })
+}
+
+test "both limits are needed, and are checked" with scenarios {
+  with_tool(() => {
+    expect run_command("sizes.csv --min-group 3") == refusal("--ceiling is needed (see --help)")
+    expect run_command("sizes.csv --ceiling 1%") == refusal("--min-group is needed (see --help)")
+    expect run_command("sizes.csv --ceiling 1% --min-group 0")
+      == refusal("--min-group must be at least 1 (see --help)")
+    expect run_command("sizes.csv --ceiling 10 --min-group 3").exit_code == 2
   })
 }

@@ -1,0 +1,93 @@
+// Puts a comparison into words and tables.
+import unicode
+import ./comparison { Candidate, Comparison }
+import ./limits { Limits, percent_text }
+import ./plan { header_bytes }
+import ./tally { Tally }
+
+fn number(n: i128) -> Text { n.text().with_commas() }
+
+fn counted(digits: Str, noun: Str) -> Text {
+  if digits == "1" { "1 {noun}" } else { "{digits.with_commas()} {noun}s" }
+}
+
+fn byte_count(n: i128) -> Text { counted(n.text(), "byte") }
+
+fn file_count(n: Int) -> Text { counted("{n}", "file") }
+
+fn inputs(tally: Tally, limits: Limits) -> Text {
+  all_headers = header_bytes(tally, limits.header)
+  ceiling = match limits.ceiling {
+    :bytes(bytes) => byte_count(bytes)
+    :percent(_) => {
+      allowance = limits.ceiling.allowance(tally.bytes())
+      "{counted(allowance.decimal(), "byte")} ({limits.ceiling})"
+    }
+  }
+
+  """
+    Tally:          {file_count(tally.files)}, {byte_count(tally.bytes())}
+    Headers:        {byte_count(limits.header)} each, {number(all_headers)} in all
+    Ceiling:        {ceiling} of padding and headers
+    Minimum group:  {file_count(limits.min_group)}
+
+    """
+}
+
+fn comparison_table(tally: Tally, candidates: [Candidate]) -> Text {
+  original = tally.bytes()
+  var rows: List<List<Text>> = [
+    ["Plan", "Steps", "Smallest", "Thin", "Overhead", "Share", "Verdict"],
+  ]
+  for candidate in candidates {
+    plan = candidate.plan
+    rows.push([
+      candidate.design.text(),
+      number(plan.used_steps),
+      number(plan.smallest_group),
+      number(plan.thin_steps),
+      number(plan.overhead),
+      percent_text(plan.overhead, original) else "-",
+      plan.verdict.label,
+    ])
+  }
+
+  unicode.format_table(rows, [:left, :right, :right, :right, :right, :right])
+}
+
+// Says why no plan is accepted, and what would have to change.
+fn obstacles(tally: Tally, limits: Limits, comparison: Comparison) -> Text {
+  cheapest = comparison.least_waste.plan
+  cost = if tally.files < limits.min_group {
+    "The tally has only {file_count(tally.files)}, which is less than the minimum group."
+  } else {
+    "Groups of {file_count(limits.min_group)} need a ceiling of {byte_count(cheapest.overhead)}."
+  }
+
+  widest = comparison.most_cover.plan
+  cover = if widest.verdict.is_within_ceiling {
+    "This ceiling allows a minimum group of {file_count(widest.smallest_group)}."
+  } else {
+    "The headers alone are over this ceiling."
+  }
+
+  "{cost}\n{cover}\n"
+}
+
+fn conclusion(tally: Tally, limits: Limits, comparison: Comparison) -> Text {
+  names = comparison.accepted().map(candidate => candidate.design.text())
+  if names.is_empty() {
+    return "No plan is accepted.\n{obstacles(tally, limits, comparison)}"
+  }
+
+  "Accepted: {names.join(", ")}\n"
+}
+
+pub fn render(tally: Tally, limits: Limits, comparison: Comparison) -> Text {
+  sections = [
+    inputs(tally, limits),
+    comparison_table(tally, comparison.all()),
+    conclusion(tally, limits, comparison),
+  ]
+  sections.join("\n")
+}
