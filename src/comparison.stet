@@ -10,12 +10,22 @@ pub type Design =
   | least_waste  // The cheapest custom steps that give the minimum group.
   | most_cover   // The cheapest custom steps that give the largest groups within the ceiling.
 
-pub Design is Shown {
+pub Design is Shown, FromText {
+  misfit = "must be digits-1 to digits-63, least-waste or most-cover"
+
   fn text(self) -> Text {
     match self {
       :digits(digits) => "digits-{digits}"
       :least_waste => "least-waste"
       :most_cover => "most-cover"
+    }
+  }
+
+  fn read(text: Str) -> Design? {
+    match text {
+      "least-waste" => :least_waste
+      "most-cover" => :most_cover
+      else => :digits(try Digits.of(try text.strip_prefix("digits-")?.to_int()))
     }
   }
 }
@@ -69,4 +79,11 @@ pub fn Comparison.all(self) -> List<Candidate> { @by_digits + [@least_waste, @mo
 
 pub fn Comparison.accepted(self) -> List<Candidate> {
   @all().filter(candidate => candidate.plan.verdict is :accepted)
+}
+
+// The custom plans, and the plan with the most cover of those by digits that are within the
+// ceiling.
+pub fn Comparison.contenders(self) -> List<Candidate> {
+  affordable = @by_digits.filter(candidate => candidate.plan.verdict.is_within_ceiling)
+  affordable.first_items(1) + [@least_waste, @most_cover]
 }

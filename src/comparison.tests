@@ -64,3 +64,8 @@ test "no number of digits that's left out would be accepted and save a byte" (
     expect plan.verdict is not :accepted or plan.padding == listed.last()?.plan.padding
   }
 }
+
+test "designs are read by the names that are printed" (design: Design) {
+  expect Design.read(design.text()) == design
+  expect Design.read(each("", "3", "digits-", "digits-0", "digits-64", "custom")) is none
+}

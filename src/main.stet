@@ -2,7 +2,7 @@
 import cli
 import io
 import system
-import ./comparison { Comparison }
+import ./comparison { Candidate, Comparison, Design }
 import ./limits { Ceiling, GroupSize, Limits }
 import ./report
 import ./tally { FileSize, Problem, Tally }
@@ -13,6 +13,7 @@ data Options {
   ceiling: Ceiling,       // the most padding and headers, as in 12.5% or 4096B
   min_group: GroupSize,   // the fewest files that give each other cover
   header: FileSize = 0,   // the bytes that are sent with each padded file
+  show: List<Design>,     // whose boundary table to print: digits-N, least-waste or most-cover
 }
 
 Options is cli.Cli {
@@ -44,7 +45,13 @@ fn main() -> u8 {
 
   limits = Limits { header: options.header, ceiling: options.ceiling, min_group: options.min_group }
   comparison = Comparison(tally, limits)
-  io.write_stdout(report.render(tally, limits, comparison)) catch e {
+  shown = if options.show.is_empty() {
+    comparison.contenders()
+  } else {
+    options.show.map(design => Candidate(design, tally, limits))
+  }
+
+  io.write_stdout(report.render(tally, limits, comparison, shown)) catch e {
     return io.report(lost_output, "padplan: the report is incomplete: {e}")
   }
 

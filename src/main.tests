@@ -13,6 +13,31 @@ fn refusal(message: Str) -> CommandResult {
 
 const options = "--ceiling 20% --min-group 3 --header 4"
 
+const tables = """
+  digits-2 (thin): 298 bytes of padding, 1 file without cover
+  From  Pad to  Files  Padding
+    65      96      3       18
+    97     128      6       88
+   129     192      1       62  thin
+   193     256      5      130
+  Other sizes also round up to 2 leading binary digits.
+
+  least-waste (accepted): 100 bytes of padding
+  From  Pad to  Files  Padding
+     0     100      5       30
+   101     120      4        0
+   121     200      3       70
+   201     250      3        0
+  Larger sizes round up to a power of two.
+
+  most-cover (accepted): 350 bytes of padding
+  From  Pad to  Files  Padding
+     0     120      9      130
+   121     250      6      220
+  Larger sizes round up to a power of two.
+
+  """
+
 const summary = """
   Tally:          15 files, 2,230 bytes
   Headers:        4 bytes each, 60 in all
@@ -31,8 +56,33 @@ const summary = """
 
 test "reports on a file or standard input" with scenarios {
   with_tool(() => {
-    expect run_command("sizes.csv {options}") == CommandResult { stdout: summary }
+    expect run_command("sizes.csv {options}") == CommandResult { stdout: "{tables}\n{summary}" }
     expect run_command("- {options}", input: sizes) == run_command("sizes.csv {options}")
+  })
+}
+
+test "--show chooses the tables, even of a plan that isn't compared" with scenarios {
+  chosen = """
+    digits-4 (thin): 74 bytes of padding, 5 files without cover
+    From  Pad to  Files  Padding
+      89      96      3       18
+      97     104      2        8  thin
+     113     120      4        0
+     129     144      1       14  thin
+     193     208      2       16  thin
+     241     256      3       18
+    Other sizes also round up to 4 leading binary digits.
+
+    digits-1 (over ceiling): 458 bytes of padding
+    From  Pad to  Files  Padding
+      65     128      9      202
+     129     256      6      256
+    Other sizes also round up to 1 leading binary digit.
+    """
+
+  with_tool(() => {
+    expect run_command("sizes.csv {options} --show digits-4 --show digits-1")
+      == CommandResult { stdout: "{chosen}\n\n{summary}" }
   })
 }
 
@@ -63,7 +113,7 @@ test "empty files have no percentage" with scenarios {
   with_tool(() => {
     run = run_command("- --ceiling 0% --min-group 1", input: "size,count\n0,1\n")
     expect run.exit_code == 0
-    expect run.stdout.starts_with("Tally:          1 file, 0 bytes\n")
+    expect run.stdout.contains("\n\nTally:          1 file, 0 bytes\n")
     expect run.stdout.contains("most-cover       1         1     0         0      -  accepted\n")
   })
 }

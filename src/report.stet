@@ -2,7 +2,8 @@
 import unicode
 import ./comparison { Candidate, Comparison }
 import ./limits { Limits, percent_text }
-import ./plan { header_bytes }
+import ./plan { fill_steps, header_bytes }
+import ./rounding { Rounding }
 import ./tally { Tally }
 
 fn number(n: i128) -> Text { n.text().with_commas() }
@@ -83,11 +84,41 @@ fn conclusion(tally: Tally, limits: Limits, comparison: Comparison) -> Text {
   "Accepted: {names.join(", ")}\n"
 }
 
-pub fn render(tally: Tally, limits: Limits, comparison: Comparison) -> Text {
-  sections = [
-    inputs(tally, limits),
-    comparison_table(tally, comparison.all()),
-    conclusion(tally, limits, comparison),
-  ]
+// Says how to pad the sizes that a boundary table leaves out.
+fn rule_for_other_sizes(rounding: Rounding) -> Text {
+  match rounding {
+    :leading_digits(digits) =>
+      "Other sizes also round up to {digits.with_noun("leading binary digit")}."
+    :custom(_) => "Larger sizes round up to a power of two."
+  }
+}
+
+fn boundary_table(tally: Tally, limits: Limits, candidate: Candidate) -> Text {
+  plan = candidate.plan
+  var rows: List<List<Text>> = [["From", "Pad to", "Files", "Padding"]]
+  for step in fill_steps(tally, plan.rounding) {
+    start = plan.rounding.start_of(step.size)
+    var row: List<Text> = [
+      number(start),
+      number(step.size),
+      number(step.files),
+      number(step.padding),
+    ]
+    if step.is_thin(limits) { row.push("thin") }
+    rows.push(row)
+  }
+
+  var text = "{candidate.design} ({plan.verdict.label}): {byte_count(plan.padding)} of padding"
+  if plan.thin_steps > 0 { text += ", {file_count(plan.exposed_files)} without cover" }
+  text += "\n{unicode.format_table(rows, [:right, :right, :right, :right])}"
+  text + "{rule_for_other_sizes(plan.rounding)}\n"
+}
+
+// The summary comes last, where long tables can't scroll it off the screen.
+pub fn render(tally: Tally, limits: Limits, comparison: Comparison, shown: [Candidate]) -> Text {
+  var sections = shown.map(candidate => boundary_table(tally, limits, candidate))
+  sections.push(inputs(tally, limits))
+  sections.push(comparison_table(tally, comparison.all()))
+  sections.push(conclusion(tally, limits, comparison))
   sections.join("\n")
 }

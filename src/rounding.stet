@@ -42,6 +42,11 @@ pub fn Rounding.pad(self, size: FileSize) -> FileSize {
   }
 }
 
+// The smallest size that's padded to this step.
+pub fn Rounding.start_of(self, step: FileSize) -> FileSize {
+  step.partition_point(size => @pad(size) < step)
+}
+
 // A file is never padded past a size to which some other file is padded.
 proof fn no_step_is_skipped(rounding: Rounding, size: FileSize, other: FileSize) {
   require size <= rounding.pad(other)

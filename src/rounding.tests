@@ -27,3 +27,11 @@ test "custom steps, and powers of two above them" {
   sizes: List<FileSize> = [0, 100, 101, 130, 131, 250, 251, 257]
   expect sizes.map(size => rounding.pad(size)) == [100, 100, 130, 130, 250, 250, 256, 512]
 }
+
+test "a step starts just after the one below it" (size: FileSize, digits: Digits) {
+  rounding = each(Rounding.leading_digits(digits), :custom([0, 5, 6, 100]))
+  step = rounding.pad(size)
+  start = rounding.start_of(step)
+  expect rounding.pad(start) == step
+  expect start == 0 or rounding.pad(start - 1) == start - 1
+}
