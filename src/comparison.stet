@@ -1,7 +1,7 @@
 // Chooses the designs to compare, and makes a plan for each.
 import ./limits { GroupSize, Limits }
 import ./optimizer
-import ./plan { Plan }
+import ./plan { Plan, meets_limits }
 import ./rounding { Digits }
 import ./tally { Tally }
 
@@ -45,6 +45,9 @@ fn largest_affordable_group(tally: Tally, limits: Limits) -> GroupSize? {
 
 // Where a custom design can't reach its aim, its plan is the nearest miss, with a verdict to match.
 pub fn Candidate.new(design: Design, tally: Tally, limits: Limits) -> Candidate {
+  claim (result.plan.verdict is :accepted)
+    == meets_limits(tally.entries, result.plan.rounding, limits)
+
   plan = match design {
     :digits(digits) => Plan(tally, :leading_digits(digits), limits)
     :least_waste => cheapest_plan(tally, limits, min(limits.min_group, tally.files))

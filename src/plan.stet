@@ -1,7 +1,7 @@
 // Measures a rounding on a tally, and judges it. Every design is judged by this same code.
 import ./limits { Limits }
-import ./rounding { Rounding }
-import ./tally { FileSize, Tally }
+import ./rounding { Rounding, padding_keeps_order }
+import ./tally { Entry, FileSize, Tally }
 
 // The files that are padded to one size, and the bytes that are added to them in all.
 pub data Step { size: FileSize, files: Int, padding: i128 }
@@ -18,10 +18,76 @@ pub type Plan {
   pub readonly verdict: Verdict,
 }
 
+pub spec fn files_padded_to(entries: [Entry], rounding: Rounding, size: Int) -> Int {
+  entries.sum(entry => if rounding.pad(entry.size) == size { entry.count } else { 0 })
+}
+
+pub spec fn padding_on(entries: [Entry], rounding: Rounding) -> Int {
+  entries.sum(entry => (rounding.pad(entry.size) - entry.size) * entry.count)
+}
+
+pub spec fn overhead_on(entries: [Entry], rounding: Rounding, header: Int) -> Int {
+  padding_on(entries, rounding) + header * entries.sum(entry => entry.count)
+}
+
+// What the volunteers ask for, in terms of their own files and not of a plan's steps.
+pub spec fn meets_limits(entries: [Entry], rounding: Rounding, limits: Limits) -> Bool {
+  original = entries.sum(entry => entry.size * entry.count)
+  limits.ceiling.is_met(overhead_on(entries, rounding, limits.header), original)
+    and every entry in entries {
+      files_padded_to(entries, rounding, rounding.pad(entry.size)) >= limits.min_group
+    }
+}
+
 // Returns the steps that have files, smallest first.
 pub fn fill_steps(tally: Tally, rounding: Rounding) -> List<Step> {
+  claim every entry in tally.entries {
+    any step in result { step.size == rounding.pad(entry.size) }
+  }
+
+  claim every step in result {
+    any entry in tally.entries { step.size == rounding.pad(entry.size) }
+  }
+
+  claim every step in result {
+    step.files == files_padded_to(tally.entries, rounding, step.size)
+  }
+
+  claim result.sum(step => step.files) == tally.files
+  claim result.sum(step => step.padding) == padding_on(tally.entries, rounding)
+
   var steps = List<Step>()
-  for entry in tally.entries {
+  for at, entry in tally.entries {
+    invariant every done in tally.entries[..at] {
+      any step in steps { step.size == rounding.pad(done.size) }
+    }
+
+    invariant every step in steps {
+      any done in tally.entries[..at] { step.size == rounding.pad(done.size) }
+    }
+
+    invariant every step in steps {
+      step.files == files_padded_to(tally.entries[..at], rounding, step.size)
+    }
+
+    invariant steps.sum(step => step.files) == tally.entries[..at].sum(done => done.count)
+    invariant steps.sum(step => step.padding) == padding_on(tally.entries[..at], rounding)
+    invariant (at == 0) == (steps.size == 0)
+    invariant if at > 0 {
+      steps[steps.size - 1].size == rounding.pad(tally.entries[at - 1].size)
+    }
+
+    invariant every i in 0..steps.size - 1 { steps[i].size < steps[steps.size - 1].size }
+    invariant every above: FileSize {
+      if at == 0 or above > steps[steps.size - 1].size {
+        files_padded_to(tally.entries[..at], rounding, above) == 0
+      }
+    }
+
+    if at > 0 {
+      proof padding_keeps_order(rounding, tally.entries[at - 1].size, entry.size)
+    }
+
     size = rounding.pad(entry.size)
     if steps.last()?.size != size { steps.push(Step { size, files: 0, padding: 0 }) }
 
@@ -36,6 +102,10 @@ pub fn fill_steps(tally: Tally, rounding: Rounding) -> List<Step> {
 pub fn header_bytes(tally: Tally, header: FileSize) -> i128 { i128(header) * tally.files }
 
 pub fn Plan.new(tally: Tally, take rounding: Rounding, limits: Limits) -> Plan {
+  claim identical(result.rounding, old rounding)
+  claim (result.verdict is :accepted) == meets_limits(tally.entries, result.rounding, limits)
+  claim result.overhead == overhead_on(tally.entries, result.rounding, limits.header)
+
   steps = fill_steps(tally, rounding)
   padding = steps.sum(step => step.padding)
   overhead = padding + header_bytes(tally, limits.header)

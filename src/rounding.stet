@@ -32,6 +32,11 @@ pub proof fn leading_digits_add_the_least(size: FileSize, other: FileSize, digit
 pub fn Rounding.pad(self, size: FileSize) -> FileSize {
   claim never panics
   claim result >= size
+  claim if self is :custom(boundaries) {
+    every step in boundaries {
+      if step >= size { boundaries.has(result) and result <= step }
+    }
+  }
 
   match self {
     :leading_digits(digits) => keep_leading_digits(size, digits)

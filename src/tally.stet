@@ -13,6 +13,13 @@ Entry is csv.Csv
 
 // The entries have distinct sizes, smallest first, and each has at least one file.
 pub type Tally { pub readonly entries: List<Entry>, pub readonly files: Int }
+  claim every i in 1..@entries.size { @entries[i - 1].size < @entries[i].size }
+  claim @entries.size > 0 and every entry in @entries { entry.count > 0 }
+  claim @files == @entries.sum(entry => entry.count)
+
+pub spec fn files_of_size(entries: [Entry], size: Int) -> Int {
+  entries.sum(entry => if entry.size == size { entry.count } else { 0 })
+}
 
 pub table Problem | message: Str {
   no_files        | "the tally has no files"
@@ -21,10 +28,30 @@ pub table Problem | message: Str {
 
 // The rows may be in any order, repeat a size, or count no files.
 pub fn Tally.new(take rows: List<Entry>) -> Tally {
+  claim if succeeds {
+    every size: FileSize {
+      files_of_size(result.entries, size) == files_of_size(old rows, size)
+    }
+  }
+
+  claim succeeds == (1 <= (old rows).sum(row => row.count) <= Int.max_value())
+
   rows.sort_by_int(row => row.size)
 
   var entries = List<Entry>(), files = 0
-  for row in rows {
+  for at, row in rows {
+    invariant every size: FileSize {
+      files_of_size(entries, size) == files_of_size(rows[..at], size)
+    }
+
+    invariant files == rows[..at].sum(done => done.count),
+      files == entries.sum(entry => entry.count)
+    invariant every entry in entries { entry.count > 0 }
+    invariant every i in 1..entries.size { entries[i - 1].size < entries[i].size }
+    invariant if entries.size > 0 {
+      at > 0 and entries[entries.size - 1].size <= rows[at - 1].size
+    }
+
     if row.count == 0 { continue }
     files = files.checked_add(row.count) else fail Problem.too_many_files
     if entries.last()?.size == row.size {
