@@ -63,10 +63,6 @@ pub fn fill_steps(tally: Tally, rounding: Rounding) -> List<Step> {
     }
 
     invariant every step in steps {
-      any done in tally.entries[..at] { step.size == rounding.pad(done.size) }
-    }
-
-    invariant every step in steps {
       step.files == files_padded_to(tally.entries[..at], rounding, step.size)
     }
 

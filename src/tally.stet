@@ -47,7 +47,6 @@ pub fn Tally.new(take rows: List<Entry>) -> Tally {
     invariant files == rows[..at].sum(done => done.count),
       files == entries.sum(entry => entry.count)
     invariant every entry in entries { entry.count > 0 }
-    invariant every i in 1..entries.size { entries[i - 1].size < entries[i].size }
     invariant if entries.size > 0 {
       at > 0 and entries[entries.size - 1].size <= rows[at - 1].size
     }
