@@ -16,3 +16,16 @@
 5. The overhead and the groups that I'm shown are exact, and count each of my files once.
 6. If any steps at all could meet both of my limits, I'm given a plan that does, and no steps give
    the minimum group for less waste than the least-waste plan.
+
+## Other rules
+- A size or a header is 0 to 2^62 bytes, and a tally has 1 to 2^63 - 1 files. Others are refused.
+- A tally's rows may be in any order, repeat a size or have a count of 0. Other columns are ignored.
+- A step with no files isn't thin, and isn't listed or counted.
+- A percentage has at most four decimals. A ceiling rounds down to whole bytes, and a printed share
+  rounds up. If every file is empty, the share is printed as `-`.
+- The comparison lists `digits-1` upward, and stops at the first that's within the ceiling but thin,
+  or that adds no padding. `--show` also takes the later ones, up to `digits-63`.
+- The usual boundary tables are those of the fewest digits within the ceiling, if there are any, and
+  of both custom plans.
+- If the tally has fewer files than the minimum group, `least-waste` is one thin step. If the headers
+  alone are over the ceiling, `most-cover` adds no padding.

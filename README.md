@@ -2,3 +2,79 @@
 
 Designs the steps to which a messenger rounds attachment sizes upward, trading wasted bytes against
 how many files look alike in size.
+
+## Running it
+
+    stet build
+    tmp/main examples/sizes.csv --ceiling 20% --min-group 3 --header 4
+
+The tally is a CSV file with the columns `size` (in bytes) and `count`, or `-` for standard input.
+
+| Option | Meaning |
+|-|-|
+| `--ceiling` | The most overhead, which is padding plus headers, on the whole tally: a percentage of its original bytes (`12.5%`), or bytes (`4096B`) |
+| `--min-group` | The fewest files that give each other cover. A step that has some files, but fewer than this, is *thin* |
+| `--header` | The bytes that are sent with each file after it's padded. The default is 0 |
+| `--show` | A plan whose boundary table to print, in place of the usual three. It can be repeated |
+
+| Plan | Its steps |
+|-|-|
+| `digits-N` | The numbers whose binary digits are all 0 after the first N. `digits-1` is the powers of two |
+| `least-waste` | The custom steps that give the minimum group for the least padding |
+| `most-cover` | The custom steps whose smallest group is as large as the ceiling allows |
+
+A plan is *accepted* if it's within the ceiling and has no thin step. That's a statement about the
+tally, and real traffic may fill the steps differently. The command above prints:
+
+    digits-2 (thin): 298 bytes of padding, 1 file without cover
+    From  Pad to  Files  Padding
+      65      96      3       18
+      97     128      6       88
+     129     192      1       62  thin
+     193     256      5      130
+    Other sizes also round up to 2 leading binary digits.
+
+    least-waste (accepted): 100 bytes of padding
+    From  Pad to  Files  Padding
+       0     100      5       30
+     101     120      4        0
+     121     200      3       70
+     201     250      3        0
+    Larger sizes round up to a power of two.
+
+    most-cover (accepted): 350 bytes of padding
+    From  Pad to  Files  Padding
+       0     120      9      130
+     121     250      6      220
+    Larger sizes round up to a power of two.
+
+    Tally:          15 files, 2,230 bytes
+    Headers:        4 bytes each, 60 in all
+    Ceiling:        446 bytes (20%) of padding and headers
+    Minimum group:  3 files
+
+    Plan         Steps  Smallest  Thin  Overhead     Share  Verdict
+    digits-1         2         6     0       518  23.2287%  over ceiling
+    digits-2         4         1     1       358  16.0539%  thin
+    least-waste      4         3     0       160   7.1749%  accepted
+    most-cover       2         6     0       410  18.3857%  accepted
+
+    Accepted: least-waste, most-cover
+
+The exit code is 0 if a plan is accepted, 1 if none is, 2 for a bad option or tally, and 3 if the
+report couldn't be written. If none is accepted, the report says what would have to change.
+
+## What's proved
+- A padded size is never smaller than the original, and padding it again changes nothing.
+- A file goes to the lowest step that can hold it.
+- A plan is accepted exactly when it meets both the ceiling and the minimum group on the tally.
+- A plan's overhead in bytes, and the number of files in each of its steps, are exact.
+- Sorting and merging the tally's rows keeps the number of files of each size.
+
+## What's only tested
+- That the custom plans are the best possible, so that one is accepted whenever any steps could be.
+  They're compared with an exhaustive search on small tallies, and with a plain quadratic one on
+  longer ones.
+- Reading the tally and the options, the report's other figures and its printing, and the exit code.
+  test/large.py recounts the printed report on a million rows.
+- That the totals fit at the largest sizes and counts. Overflow is also checked at run time.
