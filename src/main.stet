@@ -20,7 +20,8 @@ Options is cli.Cli {
   tally as "TALLY",
   ceiling as "--ceiling LIMIT",
   min_group as "--min-group FILES",
-  header as "--header BYTES"
+  header as "--header BYTES",
+  show as "--show PLAN"
 }
 
 const none_accepted: u8 = 1
