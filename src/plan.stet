@@ -1,6 +1,6 @@
 // Measures a rounding on a tally, and judges it. Every design is judged by this same code.
 import ./limits { Limits }
-import ./rounding { Rounding, padding_keeps_order }
+import ./rounding { Rounding, padding_again_changes_nothing, padding_keeps_order }
 import ./tally { Entry, FileSize, Tally }
 
 // The files that are padded to one size, and the bytes that are added to them in all.
@@ -53,6 +53,7 @@ pub fn fill_steps(tally: Tally, rounding: Rounding) -> List<Step> {
     step.files == files_padded_to(tally.entries, rounding, step.size)
   }
 
+  claim every step in result { rounding.pad(step.size) == step.size }
   claim result.sum(step => step.files) == tally.files
   claim result.sum(step => step.padding) == padding_on(tally.entries, rounding)
 
@@ -84,6 +85,7 @@ pub fn fill_steps(tally: Tally, rounding: Rounding) -> List<Step> {
       proof padding_keeps_order(rounding, tally.entries[at - 1].size, entry.size)
     }
 
+    proof padding_again_changes_nothing(rounding, entry.size)
     size = rounding.pad(entry.size)
     if steps.last()?.size != size { steps.push(Step { size, files: 0, padding: 0 }) }
 

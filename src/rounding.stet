@@ -27,6 +27,13 @@ pub proof fn leading_digits_add_the_least(size: FileSize, other: FileSize, digit
   claim keep_leading_digits(size, digits) <= other by bits
 }
 
+// Whether `step` is the first number from `size` upward that has only this many leading digits.
+spec fn is_next_with_digits(step: FileSize, size: FileSize, digits: Digits) -> Bool {
+  size <= step and has_digits(step, digits) and every other: FileSize {
+    if size <= other and has_digits(other, digits) { step <= other }
+  }
+}
+
 // The step to which a file of this size is padded. Above the last custom step, that's the next
 // power of two.
 pub fn Rounding.pad(self, size: FileSize) -> FileSize {
@@ -35,6 +42,19 @@ pub fn Rounding.pad(self, size: FileSize) -> FileSize {
   claim if self is :custom(boundaries) {
     every step in boundaries {
       if step >= size { boundaries.has(result) and result <= step }
+    }
+  }
+
+  claim match self {
+    :leading_digits(digits) => is_next_with_digits(result, size, digits)
+    :custom(boundaries) =>
+      boundaries.any(step => step >= size) or is_next_with_digits(result, size, 1)
+  } by {
+    digits = if self is :leading_digits(kept) { kept } else { 1 }
+    prove every other: FileSize {
+      if size <= other and has_digits(other, digits) { keep_leading_digits(size, digits) <= other }
+    } by {
+      leading_digits_add_the_least(size, other, digits)
     }
   }
 
@@ -49,7 +69,20 @@ pub fn Rounding.pad(self, size: FileSize) -> FileSize {
 
 // The smallest size that's padded to this step.
 pub fn Rounding.start_of(self, step: FileSize) -> FileSize {
-  step.partition_point(size => @pad(size) < step)
+  proved require @pad(step) == step
+  claim every size: FileSize { (@pad(size) == step) == (result <= size <= step) }
+
+  start = step.partition_point(size => @pad(size) < step)
+  prove every size: FileSize { (@pad(size) == step) == (start <= size <= step) } by {
+    if size < start {
+      padding_keeps_order(self, size, start - 1)
+    } else if size <= step {
+      padding_keeps_order(self, start, size)
+      padding_keeps_order(self, size, step)
+    }
+  }
+
+  start
 }
 
 // A file is never padded past a size to which some other file is padded.
