@@ -1,4 +1,6 @@
 // Measures a rounding on a tally, and judges it. Every design is judged by this same code.
+part proofs/plan
+
 import ./limits { Limits }
 import ./rounding { Rounding, padding_again_changes_nothing, padding_keeps_order }
 import ./tally { Entry, FileSize, Tally }
@@ -22,6 +24,12 @@ pub spec fn files_padded_to(entries: [Entry], rounding: Rounding, size: Int) -> 
   entries.sum(entry => if rounding.pad(entry.size) == size { entry.count } else { 0 })
 }
 
+spec fn padding_in_step(entries: [Entry], rounding: Rounding, size: Int) -> Int {
+  entries.sum(entry => {
+    if rounding.pad(entry.size) == size { (size - entry.size) * entry.count } else { 0 }
+  })
+}
+
 pub spec fn padding_on(entries: [Entry], rounding: Rounding) -> Int {
   entries.sum(entry => (rounding.pad(entry.size) - entry.size) * entry.count)
 }
@@ -30,13 +38,27 @@ pub spec fn overhead_on(entries: [Entry], rounding: Rounding, header: Int) -> In
   padding_on(entries, rounding) + header * entries.sum(entry => entry.count)
 }
 
-// What the volunteers ask for, in terms of their own files and not of a plan's steps.
-pub spec fn meets_limits(entries: [Entry], rounding: Rounding, limits: Limits) -> Bool {
+// The number of files that look like this entry's once they're padded, counting its own.
+pub spec fn group_of(entries: [Entry], rounding: Rounding, entry: Entry) -> Int {
+  files_padded_to(entries, rounding, rounding.pad(entry.size))
+}
+
+pub spec fn gives_cover(entries: [Entry], rounding: Rounding, min_group: Int) -> Bool {
+  every entry in entries { group_of(entries, rounding, entry) >= min_group }
+}
+
+pub spec fn files_without_cover(entries: [Entry], rounding: Rounding, min_group: Int) -> Int {
+  entries.sum(entry => if group_of(entries, rounding, entry) < min_group { entry.count } else { 0 })
+}
+
+pub spec fn is_affordable(entries: [Entry], rounding: Rounding, limits: Limits) -> Bool {
   original = entries.sum(entry => entry.size * entry.count)
   limits.ceiling.is_met(overhead_on(entries, rounding, limits.header), original)
-    and every entry in entries {
-      files_padded_to(entries, rounding, rounding.pad(entry.size)) >= limits.min_group
-    }
+}
+
+// What the volunteers ask for, in terms of their own files and not of a plan's steps.
+pub spec fn meets_limits(entries: [Entry], rounding: Rounding, limits: Limits) -> Bool {
+  is_affordable(entries, rounding, limits) and gives_cover(entries, rounding, limits.min_group)
 }
 
 // Returns the steps that have files, smallest first.
@@ -53,6 +75,11 @@ pub fn fill_steps(tally: Tally, rounding: Rounding) -> List<Step> {
     step.files == files_padded_to(tally.entries, rounding, step.size)
   }
 
+  claim every step in result {
+    step.padding == padding_in_step(tally.entries, rounding, step.size)
+  }
+
+  claim every i in 1..result.size { result[i - 1].size < result[i].size }
   claim every step in result { rounding.pad(step.size) == step.size }
   claim result.sum(step => step.files) == tally.files
   claim result.sum(step => step.padding) == padding_on(tally.entries, rounding)
@@ -65,6 +92,7 @@ pub fn fill_steps(tally: Tally, rounding: Rounding) -> List<Step> {
 
     invariant every step in steps {
       step.files == files_padded_to(tally.entries[..at], rounding, step.size)
+        and step.padding == padding_in_step(tally.entries[..at], rounding, step.size)
     }
 
     invariant steps.sum(step => step.files) == tally.entries[..at].sum(done => done.count)
@@ -78,6 +106,7 @@ pub fn fill_steps(tally: Tally, rounding: Rounding) -> List<Step> {
     invariant every above: FileSize {
       if at == 0 or above > steps[steps.size - 1].size {
         files_padded_to(tally.entries[..at], rounding, above) == 0
+          and padding_in_step(tally.entries[..at], rounding, above) == 0
       }
     }
 
@@ -103,8 +132,23 @@ pub fn Plan.new(tally: Tally, take rounding: Rounding, limits: Limits) -> Plan {
   claim identical(result.rounding, old rounding)
   claim (result.verdict is :accepted) == meets_limits(tally.entries, result.rounding, limits)
   claim result.overhead == overhead_on(tally.entries, result.rounding, limits.header)
+  claim result.padding == padding_on(tally.entries, result.rounding)
+  claim result.verdict.is_within_ceiling == is_affordable(tally.entries, result.rounding, limits)
+  claim (result.verdict is :accepted | :over_ceiling)
+    == gives_cover(tally.entries, result.rounding, limits.min_group)
+
+  // Every file's group is at least the smallest, and some file's is no larger.
+  claim gives_cover(tally.entries, result.rounding, result.smallest_group)
+  claim not gives_cover(tally.entries, result.rounding, result.smallest_group + 1)
+
+  claim result.used_steps == fill_steps(tally, result.rounding).size
+  claim result.thin_steps
+    == fill_steps(tally, result.rounding).count(step => step.files < limits.min_group)
+  claim result.exposed_files
+    == files_without_cover(tally.entries, result.rounding, limits.min_group)
 
   steps = fill_steps(tally, rounding)
+  proof thin_steps_hold_the_exposed_files(tally.entries, rounding, steps, limits.min_group)
   padding = steps.sum(step => step.padding)
   overhead = padding + header_bytes(tally, limits.header)
   is_within_ceiling = limits.ceiling.allows(overhead, tally.bytes())
