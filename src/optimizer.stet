@@ -9,7 +9,7 @@
 // the step's size, and a later start's line rises more slowly. So a start that has been overtaken
 // never wins again, and a queue of those that remain makes the search linear (the convex hull
 // trick).
-part proofs/optimizer
+part proofs/optimizer, proofs/starts
 
 import ./limits { GroupSize }
 import ./plan { files_padded_to, gives_cover, group_of }
@@ -24,21 +24,31 @@ data LastStep { size: FileSize, previous: Size }
 
 // The largest size of a next step for which `earlier` is as good a start as `later`.
 fn break_even(earlier: Prefix, later: Prefix) -> i128 {
+  proved require earlier.files < later.files
+  claim result == crossing(earlier, later)
+
   (later.sent - earlier.sent).floor_div(later.files - earlier.files)
 }
 
 // The positions of the prefixes that could still be the best start for a step. Each overtakes the
 // one before it, and does so at a larger size than that one did.
-type Starts { queue: Deque<Size> = Deque() }
+type Starts {
+  queue: Deque<Size> = Deque(),
+  asked: ProofOnly<FileSize> = proof_only(0),  // The last size that a start was chosen for.
+}
 
 fn Starts.add(edit self, prefixes: [Prefix], start: Size) {
-  proved require @are_among(start)
-  claim @are_among(start + 1)
+  proved require start < prefixes.size and files_rise(prefixes) and @are_hull_of(prefixes[..start])
+  claim @are_hull_of(prefixes[..start + 1]) and @asked == old @asked
 
   while @queue.size >= 2 {
+    invariant @are_in_order(prefixes[..start])
+    invariant has_the_best(@queue.items() + [start], prefixes[..start + 1], @asked)
+
     before = prefixes[@queue[@queue.size - 2]]
     last = prefixes[@queue[@queue.size - 1]]
     if break_even(before, last) < break_even(last, prefixes[start]) { break }
+    proof the_last_is_needless(self, prefixes, start)
     _ = @queue.pop_back()
   }
 
@@ -47,22 +57,28 @@ fn Starts.add(edit self, prefixes: [Prefix], start: Size) {
 
 // This forgets the starts that have been overtaken, so `size` must not fall from call to call.
 fn Starts.best_for(edit self, prefixes: [Prefix], size: FileSize) -> Size? {
-  claim every added: Int {
-    if (old self).are_among(added) { @are_among(added) }
+  proved require files_rise(prefixes) and @are_hull_of(prefixes) and @asked <= size
+  claim @are_hull_of(prefixes) and @asked == size
+  claim (result is none) == prefixes.is_empty()
+  claim if result is some(best) {
+    best < prefixes.size and every other in prefixes { is_as_good(prefixes[best], other, size) }
   }
 
-  claim result == @queue.first()
-
+  @asked = proof_only(size)
   while @queue.size >= 2 and break_even(prefixes[@queue[0]], prefixes[@queue[1]]) < size {
+    invariant @are_hull_of(prefixes) and @asked == size
+
+    proof the_first_is_needless(self, prefixes)
     _ = @queue.pop_front()
   }
 
+  proof the_first_is_best(self, prefixes)
   @queue.first()
 }
 
 // Returns the empty prefix, and then each one that has at least `min_group` files.
 fn cheapest_prefixes(tally: Tally, min_group: GroupSize) -> List<Prefix> {
-  claim are_linked(tally, min_group, result)
+  claim are_linked(tally, min_group, result) and have_best_starts(min_group, result)
   claim result.size > 0
   claim if min_group <= tally.files { result[result.size - 1].end == tally.entries.size }
 
@@ -74,20 +90,23 @@ fn cheapest_prefixes(tally: Tally, min_group: GroupSize) -> List<Prefix> {
     invariant prefixes.size > 0 and prefixes[0].files == 0 and 0 <= next_start <= prefixes.size
     invariant every prefix in prefixes { prefix.end <= at }
     invariant every start in 0..next_start { files - prefixes[start].files >= min_group }
-    invariant starts.are_among(next_start)
+    invariant files_rise(prefixes) and every prefix in prefixes { prefix.files <= files }
+    invariant starts.are_hull_of(prefixes[..next_start])
+    invariant starts.asked == if at == 0 { 0 } else { tally.entries[at - 1].size }
+    invariant have_best_starts(min_group, prefixes)
     invariant if files >= min_group { prefixes[prefixes.size - 1].end == at }
 
     files += entry.count
     while next_start < prefixes.size and files - prefixes[next_start].files >= min_group {
       invariant 0 <= next_start <= prefixes.size
       invariant every start in 0..next_start { files - prefixes[start].files >= min_group }
-      invariant starts.are_among(next_start)
+      invariant starts.are_hull_of(prefixes[..next_start]) and starts.asked <= entry.size
 
       starts.add(prefixes, next_start)
       next_start += 1
     }
 
-    previous = starts.best_for(prefixes, entry.size) else continue
+    previous = starts.best_for(prefixes[..next_start], entry.size) else continue
     start = prefixes[previous]
     sent = start.sent + i128(files - start.files) * entry.size
     last_step = LastStep { size: entry.size, previous }

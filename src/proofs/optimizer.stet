@@ -35,9 +35,15 @@ spec fn are_linked(tally: Tally, min_group: Int, prefixes: [Prefix]) -> Bool {
   every at in 0..prefixes.size { is_linked(tally, min_group, prefixes, at) }
 }
 
-// The queue has some of the first `added` positions, and is only empty if there are none.
-spec fn Starts.are_among(self, added: Int) -> Bool {
-  (@queue.size == 0) == (added == 0) and every start in @queue.items() { start < added }
+// No other start that leaves enough files would have made a prefix's last step cheaper.
+spec fn have_best_starts(min_group: Int, prefixes: [Prefix]) -> Bool {
+  every prefix in prefixes {
+    every other in prefixes {
+      if prefix.last_step is some(step) and prefix.files - other.files >= min_group {
+        prefix.sent <= sent_from(other, prefix.files, step.size)
+      }
+    }
+  }
 }
 
 // The sizes of a prefix's steps, smallest first.
