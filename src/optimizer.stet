@@ -12,8 +12,8 @@
 part proofs/optimizer, proofs/starts
 
 import ./limits { GroupSize }
-import ./plan { files_padded_to, gives_cover, group_of }
-import ./rounding { Boundaries, Rounding }
+import ./plan { files_padded_to, gives_cover, group_of, is_cheapest_cover, padding_on }
+import ./rounding { Boundaries, Rounding, padding_keeps_order }
 import ./tally { Entry, FileSize, Tally }
 
 // The cheapest way to send the tally's first `end` entries.
@@ -78,8 +78,10 @@ fn Starts.best_for(edit self, prefixes: [Prefix], size: FileSize) -> Size? {
 
 // Returns the empty prefix, and then each one that has at least `min_group` files.
 fn cheapest_prefixes(tally: Tally, min_group: GroupSize) -> List<Prefix> {
-  claim are_linked(tally, min_group, result) and have_best_starts(min_group, result)
-  claim result.size > 0
+  claim are_linked(tally, min_group, result)
+    and files_rise(result)
+    and have_best_starts(min_group, result)
+  claim result.size > 0 and are_complete(tally, min_group, result, tally.entries.size)
   claim if min_group <= tally.files { result[result.size - 1].end == tally.entries.size }
 
   var prefixes: List<Prefix> = [Prefix { end: proof_only(0), sent: 0, files: 0, last_step: none }]
@@ -93,7 +95,7 @@ fn cheapest_prefixes(tally: Tally, min_group: GroupSize) -> List<Prefix> {
     invariant files_rise(prefixes) and every prefix in prefixes { prefix.files <= files }
     invariant starts.are_hull_of(prefixes[..next_start])
     invariant starts.asked == if at == 0 { 0 } else { tally.entries[at - 1].size }
-    invariant have_best_starts(min_group, prefixes)
+    invariant have_best_starts(min_group, prefixes), are_complete(tally, min_group, prefixes, at)
     invariant if files >= min_group { prefixes[prefixes.size - 1].end == at }
 
     files += entry.count
@@ -119,7 +121,7 @@ fn cheapest_prefixes(tally: Tally, min_group: GroupSize) -> List<Prefix> {
 // The steps that add the least padding, of all that put at least `min_group` files in each.
 pub fn cheapest_boundaries(tally: Tally, min_group: GroupSize) -> Boundaries {
   require min_group <= tally.files
-  claim gives_cover(tally.entries, :custom(result), min_group)
+  claim is_cheapest_cover(tally.entries, :custom(result), min_group)
 
   prefixes = cheapest_prefixes(tally, min_group)
   var boundaries = List<FileSize>(), at = prefixes.size - 1
@@ -133,6 +135,6 @@ pub fn cheapest_boundaries(tally: Tally, min_group: GroupSize) -> Boundaries {
   }
 
   rising: Boundaries = boundaries.reversed()
-  proof steps_give_cover(tally, min_group, prefixes, prefixes.size - 1, rising)
+  proof steps_are_cheapest(tally, min_group, prefixes, rising)
   rising
 }

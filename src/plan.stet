@@ -47,6 +47,15 @@ pub spec fn gives_cover(entries: [Entry], rounding: Rounding, min_group: Int) ->
   every entry in entries { group_of(entries, rounding, entry) >= min_group }
 }
 
+// No rounding of any kind gives groups of this size for less padding.
+pub spec fn is_cheapest_cover(entries: [Entry], rounding: Rounding, min_group: Int) -> Bool {
+  gives_cover(entries, rounding, min_group) and every other: Rounding {
+    if gives_cover(entries, other, min_group) {
+      padding_on(entries, rounding) <= padding_on(entries, other)
+    }
+  }
+}
+
 pub spec fn files_without_cover(entries: [Entry], rounding: Rounding, min_group: Int) -> Int {
   entries.sum(entry => if group_of(entries, rounding, entry) < min_group { entry.count } else { 0 })
 }

@@ -1,10 +1,16 @@
-// Why the optimizer's steps give the minimum group.
+// Why the optimizer's steps give the minimum group, and no others give it for less.
 part of optimizer
 
 spec fn files_before(tally: Tally, end: Int) -> Int {
   require 0 <= end <= tally.entries.size
 
   tally.entries[..end].sum(entry => entry.count)
+}
+
+spec fn sent_before(tally: Tally, rounding: Rounding, end: Int) -> Int {
+  require 0 <= end <= tally.entries.size
+
+  tally.entries[..end].sum(entry => rounding.pad(entry.size) * entry.count)
 }
 
 // The bytes that are sent if one step of this size extends `start` to this many files in all.
@@ -42,6 +48,15 @@ spec fn have_best_starts(min_group: Int, prefixes: [Prefix]) -> Bool {
       if prefix.last_step is some(step) and prefix.files - other.files >= min_group {
         prefix.sent <= sent_from(other, prefix.files, step.size)
       }
+    }
+  }
+}
+
+// No prefix of the first `done` entries is left out if it has enough files.
+spec fn are_complete(tally: Tally, min_group: Int, prefixes: [Prefix], done: Int) -> Bool {
+  done <= tally.entries.size and every end in 0..done + 1 {
+    if end == 0 or files_before(tally, end) >= min_group {
+      any prefix in prefixes { prefix.end == end }
     }
   }
 }
@@ -115,6 +130,17 @@ proof fn a_run_shares_a_group(tally: Tally, rounding: Rounding, start: Int, end:
       + files_padded_to(tally.entries[end..], rounding, size)
 }
 
+proof fn cost_of_a_run(tally: Tally, rounding: Rounding, start: Int, end: Int, size: Int) {
+  require is_run(tally, rounding, start, end, size)
+  decreases end - start
+  claim sent_before(tally, rounding, end)
+    == sent_before(tally, rounding, start)
+      + (files_before(tally, end) - files_before(tally, start)) * size
+
+  if start < end { cost_of_a_run(tally, rounding, start, end - 1, size) }
+}
+
+// Padding a prefix's files to its steps gives them cover, at the cost that was recorded for it.
 proof fn steps_give_cover(
   tally: Tally,
   min_group: Int,
@@ -129,19 +155,138 @@ proof fn steps_give_cover(
     group_of(tally.entries, :custom(boundaries), tally.entries[i]) >= min_group
   }
 
+  claim prefixes[at].sent == sent_before(tally, :custom(boundaries), prefixes[at].end)
+
   prove is_linked(tally, min_group, prefixes, at)
 
   if prefixes[at].last_step is some(step) {
     prove is_linked(tally, min_group, prefixes, step.previous)
     steps_give_cover(tally, min_group, prefixes, step.previous, boundaries)
     last_step_is_a_run(tally, min_group, prefixes, at, boundaries)
-    a_run_shares_a_group(
-      tally,
-      :custom(boundaries),
-      prefixes[step.previous].end,
-      prefixes[at].end,
-      step.size,
-    )
+    start = prefixes[step.previous].end
+    a_run_shares_a_group(tally, :custom(boundaries), start, prefixes[at].end, step.size)
+    cost_of_a_run(tally, :custom(boundaries), start, prefixes[at].end, step.size)
     prove files_padded_to(tally.entries, :custom(boundaries), step.size) >= min_group
+  }
+}
+
+// No step has files on both sides of this position.
+spec fn is_between_steps(tally: Tally, rounding: Rounding, at: Int) -> Bool {
+  at == 0
+    or at == tally.entries.size
+    or (0 < at < tally.entries.size
+      and rounding.pad(tally.entries[at - 1].size) != rounding.pad(tally.entries[at].size))
+}
+
+// Goes back from `end` over the entries that are padded to this size.
+spec fn run_start(tally: Tally, rounding: Rounding, end: Int, size: Int) -> Int {
+  require 0 <= end <= tally.entries.size
+  claim is_run(tally, rounding, result, end, size)
+  claim result == 0 or rounding.pad(tally.entries[result - 1].size) != size
+
+  if end == 0 or rounding.pad(tally.entries[end - 1].size) != size { return end }
+  run_start(tally, rounding, end - 1, size)
+}
+
+proof fn padded_sizes_rise(tally: Tally, rounding: Rounding, low: Int, high: Int) {
+  require 0 <= low <= high < tally.entries.size
+  claim rounding.pad(tally.entries[low].size) <= rounding.pad(tally.entries[high].size)
+
+  sizes_rise(tally, low, high)
+  padding_keeps_order(rounding, tally.entries[low].size, tally.entries[high].size)
+}
+
+proof fn a_whole_run_is_a_group(tally: Tally, rounding: Rounding, start: Int, end: Int, size: Int) {
+  require start < end, is_run(tally, rounding, start, end, size)
+  require is_between_steps(tally, rounding, start), is_between_steps(tally, rounding, end)
+  claim files_padded_to(tally.entries, rounding, size)
+    == files_before(tally, end) - files_before(tally, start)
+
+  prove every i in 0..start { rounding.pad(tally.entries[i].size) < size } by {
+    padded_sizes_rise(tally, rounding, i, start - 1)
+    padded_sizes_rise(tally, rounding, start - 1, start)
+  }
+
+  prove every i in end..tally.entries.size { rounding.pad(tally.entries[i].size) > size } by {
+    padded_sizes_rise(tally, rounding, end - 1, end)
+    padded_sizes_rise(tally, rounding, end, i)
+  }
+
+  prove files_padded_to(tally.entries[..start], rounding, size) == 0
+  prove files_padded_to(tally.entries[end..], rounding, size) == 0
+
+  a_run_shares_a_group(tally, rounding, start, end, size)
+}
+
+// Any rounding that gives cover divides the entries into runs that the search has considered.
+proof fn no_rounding_beats_the_prefixes(
+  tally: Tally,
+  min_group: GroupSize,
+  prefixes: [Prefix],
+  other: Rounding,
+  end: Int,
+) {
+  require are_linked(tally, min_group, prefixes), have_best_starts(min_group, prefixes)
+  require are_complete(tally, min_group, prefixes, tally.entries.size)
+  require gives_cover(tally.entries, other, min_group), is_between_steps(tally, other, end)
+  decreases end
+  claim any prefix in prefixes {
+    prefix.end == end and prefix.sent <= sent_before(tally, other, end)
+  }
+
+  if end == 0 {
+    if prefixes.find_where(prefix => prefix.end == 0) is some(at) {
+      prove is_linked(tally, min_group, prefixes, at)
+    }
+  } else {
+    size = other.pad(tally.entries[end - 1].size)
+    start = run_start(tally, other, end, size)
+    prove start < end
+    a_whole_run_is_a_group(tally, other, start, end, size)
+    cost_of_a_run(tally, other, start, end, size)
+    no_rounding_beats_the_prefixes(tally, min_group, prefixes, other, start)
+    prove group_of(tally.entries, other, tally.entries[end - 1]) >= min_group
+    prove files_before(tally, end) >= min_group
+    if prefixes.find_where(prefix => prefix.end == end) is some(at)
+        and prefixes.find_where(
+          prefix => prefix.end == start and prefix.sent <= sent_before(tally, other, start)
+        ) is some(previous) {
+      prove is_linked(tally, min_group, prefixes, at)
+      prove is_linked(tally, min_group, prefixes, previous)
+      prove prefixes[at].sent <= sent_from(prefixes[previous], prefixes[at].files, size)
+      prove prefixes[at].sent <= sent_before(tally, other, end)
+    }
+  }
+}
+
+proof fn padding_is_what_is_added(tally: Tally, rounding: Rounding) {
+  claim padding_on(tally.entries, rounding)
+    == sent_before(tally, rounding, tally.entries.size)
+      - tally.entries.sum(entry => entry.size * entry.count)
+}
+
+proof fn steps_are_cheapest(
+  tally: Tally,
+  min_group: GroupSize,
+  prefixes: [Prefix],
+  boundaries: Boundaries,
+) {
+  require are_linked(tally, min_group, prefixes), have_best_starts(min_group, prefixes)
+  require are_complete(tally, min_group, prefixes, tally.entries.size)
+  require files_rise(prefixes),
+    prefixes.size > 0,
+    prefixes[prefixes.size - 1].end == tally.entries.size
+  require boundaries == steps_to(prefixes, prefixes.size - 1)
+  claim is_cheapest_cover(tally.entries, :custom(boundaries), min_group)
+
+  steps_give_cover(tally, min_group, prefixes, prefixes.size - 1, boundaries)
+  padding_is_what_is_added(tally, :custom(boundaries))
+  prove every other: Rounding {
+    if gives_cover(tally.entries, other, min_group) {
+      padding_on(tally.entries, :custom(boundaries)) <= padding_on(tally.entries, other)
+    }
+  } by {
+    no_rounding_beats_the_prefixes(tally, min_group, prefixes, other, tally.entries.size)
+    padding_is_what_is_added(tally, other)
   }
 }
