@@ -1,8 +1,13 @@
 // Chooses the designs to compare, and makes a plan for each.
+part proofs/comparison
+
 import ./limits { GroupSize, Limits }
 import ./optimizer
-import ./plan { Plan, meets_limits }
-import ./rounding { Digits }
+import ./plan {
+  Plan, gives_cover, group_of, is_affordable, is_cheapest_cover, is_within_reach, meets_limits,
+  padding_on,
+}
+import ./rounding { Boundaries, Digits, Rounding }
 import ./tally { Tally }
 
 pub type Design =
@@ -32,12 +37,38 @@ pub Design is Shown, FromText {
 
 pub data Candidate { design: Design, plan: Plan }
 
+// The candidate's figures are exact, and its rounding is the one that its design's name promises.
+pub spec fn Candidate.is_right_for(self, tally: Tally, limits: Limits) -> Bool {
+  @plan.is_exact_for(tally.entries, limits) and match @design {
+    :digits(digits) => @plan.rounding == :leading_digits(digits)
+    :least_waste => @plan.rounding is :custom(_)
+      and is_cheapest_cover(tally.entries, @plan.rounding, min(limits.min_group, tally.files))
+    :most_cover => @plan.rounding is :custom(_) and has_most_cover(@plan, tally, limits)
+  }
+}
+
+// Larger groups are over the ceiling, and these can't be had for less. The plan itself is only over
+// the ceiling if it has no padding to save.
+spec fn has_most_cover(plan: Plan, tally: Tally, limits: Limits) -> Bool {
+  not is_within_reach(tally.entries, limits, plan.smallest_group + 1)
+    and is_cheapest_cover(tally.entries, plan.rounding, plan.smallest_group)
+    and (plan.verdict.is_within_ceiling or plan.padding == 0)
+}
+
 fn cheapest_plan(tally: Tally, limits: Limits, group: GroupSize) -> Plan {
+  claim result.is_exact_for(tally.entries, limits)
+  claim result.rounding is :custom(_) and is_cheapest_cover(tally.entries, result.rounding, group)
+  claim result.verdict.is_within_ceiling == is_within_reach(tally.entries, limits, group)
+
   Plan(tally, :custom(optimizer.cheapest_boundaries(tally, group)), limits)
 }
 
 // Larger groups never cost less, so this can bisect. It's none if the headers alone cost too much.
 fn largest_affordable_group(tally: Tally, limits: Limits) -> GroupSize? {
+  claim if result is some(group) { is_within_reach(tally.entries, limits, group) }
+  claim not is_within_reach(tally.entries, limits, (result else 0) + 1)
+
+  proof no_group_exceeds_the_tally(tally)
   GroupSize.of(tally.files.partition_point(smaller => {
     cheapest_plan(tally, limits, smaller + 1).verdict.is_within_ceiling
   }))
@@ -47,7 +78,9 @@ fn largest_affordable_group(tally: Tally, limits: Limits) -> GroupSize? {
 pub fn Candidate.new(design: Design, tally: Tally, limits: Limits) -> Candidate {
   claim (result.plan.verdict is :accepted)
     == meets_limits(tally.entries, result.plan.rounding, limits)
+  claim result.is_right_for(tally, limits) and result.design == design
 
+  proof groups_of_one_are_free(tally)
   plan = match design {
     :digits(digits) => Plan(tally, :leading_digits(digits), limits)
     :least_waste => cheapest_plan(tally, limits, min(limits.min_group, tally.files))

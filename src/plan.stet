@@ -70,6 +70,13 @@ pub spec fn meets_limits(entries: [Entry], rounding: Rounding, limits: Limits) -
   is_affordable(entries, rounding, limits) and gives_cover(entries, rounding, limits.min_group)
 }
 
+// Whether any rounding at all gives groups of this size within the ceiling.
+pub spec fn is_within_reach(entries: [Entry], limits: Limits, group: Int) -> Bool {
+  any rounding: Rounding {
+    is_affordable(entries, rounding, limits) and gives_cover(entries, rounding, group)
+  }
+}
+
 // Returns the steps that have files, smallest first.
 pub fn fill_steps(tally: Tally, rounding: Rounding) -> List<Step> {
   claim every entry in tally.entries {
@@ -137,31 +144,36 @@ pub fn fill_steps(tally: Tally, rounding: Rounding) -> List<Step> {
 
 pub fn header_bytes(tally: Tally, header: FileSize) -> i128 { i128(header) * tally.files }
 
+// The plan's verdict and totals are true of its rounding, on these files and with these limits.
+pub spec fn Plan.is_exact_for(self, entries: [Entry], limits: Limits) -> Bool {
+  (@verdict is :accepted) == meets_limits(entries, @rounding, limits)
+    and @verdict.is_within_ceiling == is_affordable(entries, @rounding, limits)
+    and (@verdict is :accepted | :over_ceiling) == gives_cover(entries, @rounding, limits.min_group)
+    and @overhead == overhead_on(entries, @rounding, limits.header)
+    and @padding == padding_on(entries, @rounding)
+    and gives_cover(entries, @rounding, @smallest_group)
+    and not gives_cover(entries, @rounding, @smallest_group + 1)
+    and @exposed_files == files_without_cover(entries, @rounding, limits.min_group)
+}
+
 pub fn Plan.new(tally: Tally, take rounding: Rounding, limits: Limits) -> Plan {
   claim identical(result.rounding, old rounding)
-  claim (result.verdict is :accepted) == meets_limits(tally.entries, result.rounding, limits)
-  claim result.overhead == overhead_on(tally.entries, result.rounding, limits.header)
-  claim result.padding == padding_on(tally.entries, result.rounding)
-  claim result.verdict.is_within_ceiling == is_affordable(tally.entries, result.rounding, limits)
-  claim (result.verdict is :accepted | :over_ceiling)
-    == gives_cover(tally.entries, result.rounding, limits.min_group)
-
-  // Every file's group is at least the smallest, and some file's is no larger.
-  claim gives_cover(tally.entries, result.rounding, result.smallest_group)
-  claim not gives_cover(tally.entries, result.rounding, result.smallest_group + 1)
-
+  claim result.is_exact_for(tally.entries, limits)
   claim result.used_steps == fill_steps(tally, result.rounding).size
   claim result.thin_steps
     == fill_steps(tally, result.rounding).count(step => step.files < limits.min_group)
-  claim result.exposed_files
-    == files_without_cover(tally.entries, result.rounding, limits.min_group)
 
   steps = fill_steps(tally, rounding)
-  proof thin_steps_hold_the_exposed_files(tally.entries, rounding, steps, limits.min_group)
   padding = steps.sum(step => step.padding)
   overhead = padding + header_bytes(tally, limits.header)
   is_within_ceiling = limits.ceiling.allows(overhead, tally.bytes())
   thin = steps.filter(step => step.is_thin(limits))
+  prove thin.is_empty() == gives_cover(tally.entries, rounding, limits.min_group)
+  prove thin.sum(step => step.files)
+      == files_without_cover(tally.entries, rounding, limits.min_group) by {
+    thin_steps_hold_the_exposed_files(tally.entries, rounding, steps, limits.min_group)
+  }
+
   smallest = steps.min_by(step => step.files) else panic("a tally has at least one file")
   Plan {
     rounding,

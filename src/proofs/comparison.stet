@@ -1,0 +1,24 @@
+// The two ends of the search for the largest group.
+part of comparison
+
+proof fn no_group_exceeds_the_tally(tally: Tally) {
+  claim every rounding: Rounding { not gives_cover(tally.entries, rounding, tally.files + 1) }
+
+  prove every rounding: Rounding {
+    group_of(tally.entries, rounding, tally.entries[0]) <= tally.files
+  }
+}
+
+// A step for each size pads nothing.
+proof fn groups_of_one_are_free(tally: Tally) {
+  claim every rounding: Rounding { padding_on(tally.entries, rounding) >= 0 }
+  claim any rounding: Rounding {
+    gives_cover(tally.entries, rounding, 1) and padding_on(tally.entries, rounding) == 0
+  }
+
+  sizes: Boundaries = tally.entries.map(entry => entry.size)
+  exact = Rounding.custom(sizes)
+  prove every i in 0..sizes.size { exact.pad(sizes[i]) == sizes[i] }
+  prove every entry in tally.entries { exact.pad(entry.size) == entry.size }
+  prove gives_cover(tally.entries, exact, 1) and padding_on(tally.entries, exact) == 0
+}
