@@ -90,30 +90,75 @@ pub fn Candidate.new(design: Design, tally: Tally, limits: Limits) -> Candidate 
   Candidate { design, plan }
 }
 
+spec fn are_by_digits(candidates: [Candidate], tally: Tally, limits: Limits) -> Bool {
+  every at, candidate in candidates {
+    candidate.design is :digits(digits)
+      and digits == at + 1
+      and candidate.is_right_for(tally, limits)
+  }
+}
+
 // Each further digit only splits steps. So this stops at a plan that's cheap enough but thin, or
 // that has no padding left to save.
 fn digit_candidates(tally: Tally, limits: Limits) -> List<Candidate> {
+  claim are_by_digits(result, tally, limits)
+
   var candidates = List<Candidate>()
   loop {
+    invariant are_by_digits(candidates, tally, limits)
+
     candidate = Candidate(:digits(candidates.size + 1), tally, limits)
     candidates.push(candidate)
     if candidate.plan.verdict is :thin or candidate.plan.padding == 0 { return candidates }
   }
 }
 
-pub data Comparison { by_digits: List<Candidate>, least_waste: Candidate, most_cover: Candidate }
+// This keeps its tally and limits, so that a report can't pair its plans with any others.
+pub type Comparison {
+  pub readonly tally: read Tally,
+  pub readonly limits: Limits,
+  pub readonly by_digits: List<Candidate>,
+  pub readonly least_waste: Candidate,
+  pub readonly most_cover: Candidate,
+}
+  claim are_by_digits(@by_digits, @tally, @limits)
+  claim @least_waste.design is :least_waste and @least_waste.is_right_for(@tally, @limits)
+  claim @most_cover.design is :most_cover and @most_cover.is_right_for(@tally, @limits)
 
 pub fn Comparison.new(tally: Tally, limits: Limits) -> Comparison {
+  claim result.tally == tally and result.limits == limits
+
   Comparison {
+    tally,
+    limits,
     by_digits: digit_candidates(tally, limits),
     least_waste: Candidate(:least_waste, tally, limits),
     most_cover: Candidate(:most_cover, tally, limits),
   }
 }
 
-pub fn Comparison.all(self) -> List<Candidate> { @by_digits + [@least_waste, @most_cover] }
+pub fn Comparison.all(self) -> List<Candidate> {
+  claim every candidate in result { candidate.is_right_for(@tally, @limits) }
+
+  @by_digits + [@least_waste, @most_cover]
+}
+
+// Whether any rounding at all meets both limits, even one that isn't compared.
+pub spec fn Comparison.can_meet_limits(self) -> Bool {
+  any rounding: Rounding { meets_limits(@tally.entries, rounding, @limits) }
+}
 
 pub fn Comparison.accepted(self) -> List<Candidate> {
+  claim result
+    == @all().filter(candidate => meets_limits(@tally.entries, candidate.plan.rounding, @limits))
+
+  claim if @can_meet_limits() {
+    result.has(@least_waste) and result.has(@most_cover)
+  } else {
+    result.is_empty()
+  }
+
+  proof custom_plans_miss_nothing(self)
   @all().filter(candidate => candidate.plan.verdict is :accepted)
 }
 

@@ -39,6 +39,28 @@ fn read_tally(path: Path?) -> Tally {
 }
 
 fn main() -> u8 {
+  // What's written is the report on the tally and the limits that were read.
+  claim before io.write_stdout(output) {
+    any report.render(_, _) returned text { output == text.bytes }
+  }
+
+  claim before report.render(compared, _) {
+    (any read_tally(_) returned files { compared.tally == files })
+      and any cli.read<Options>(_, _, _, _, _) returned given {
+        compared.limits
+          == Limits { header: given.header, ceiling: given.ceiling, min_group: given.min_group }
+      }
+  }
+
+  // The exit code then says whether any steps at all could meet those limits.
+  claim every report.render(compared, _) returned _ {
+    result == 3 or result == if compared.can_meet_limits() { 0 } else { 1 }
+  }
+
+  claim if io.write_stdout returned _ { result <= 1 }
+  claim if io.write_stdout failed _ { result == 3 }
+  claim if read_tally failed _ { result == 2 }
+
   options = cli.read<Options>("padplan") catch e { return cli.report(e) }
   tally = read_tally(options.tally.path()) catch e {
     return io.report(bad_input, "padplan: {system.unquoted_line(e.message)}")
@@ -52,7 +74,7 @@ fn main() -> u8 {
     options.show.map(design => Candidate(design, tally, limits))
   }
 
-  io.write_stdout(report.render(tally, limits, comparison, shown)) catch e {
+  io.write_stdout(report.render(comparison, shown)) catch e {
     return io.report(lost_output, "padplan: the report is incomplete: {e}")
   }
 

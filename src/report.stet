@@ -57,7 +57,9 @@ fn comparison_table(tally: Tally, candidates: [Candidate]) -> Text {
 }
 
 // Says why no plan is accepted, and what would have to change.
-fn obstacles(tally: Tally, limits: Limits, comparison: Comparison) -> Text {
+fn obstacles(comparison: Comparison) -> Text {
+  tally = comparison.tally
+  limits = comparison.limits
   cheapest = comparison.least_waste.plan
   cost = if tally.files < limits.min_group {
     "The tally has only {file_count(tally.files)}, which is less than the minimum group."
@@ -75,11 +77,16 @@ fn obstacles(tally: Tally, limits: Limits, comparison: Comparison) -> Text {
   "{cost}\n{cover}\n"
 }
 
-fn conclusion(tally: Tally, limits: Limits, comparison: Comparison) -> Text {
-  names = comparison.accepted().map(candidate => candidate.design.text())
-  if names.is_empty() {
-    return "No plan is accepted.\n{obstacles(tally, limits, comparison)}"
+fn conclusion(comparison: Comparison) -> Text {
+  claim if comparison.can_meet_limits() {
+    result
+      == "Accepted: {comparison.accepted().map(candidate => candidate.design.text()).join(", ")}\n"
+  } else {
+    result.starts_with("No plan is accepted.\n")
   }
+
+  names = comparison.accepted().map(candidate => candidate.design.text())
+  if names.is_empty() { return "No plan is accepted.\n{obstacles(comparison)}" }
 
   "Accepted: {names.join(", ")}\n"
 }
@@ -115,10 +122,18 @@ fn boundary_table(tally: Tally, limits: Limits, candidate: Candidate) -> Text {
 }
 
 // The summary comes last, where long tables can't scroll it off the screen.
-pub fn render(tally: Tally, limits: Limits, comparison: Comparison, shown: [Candidate]) -> Text {
+pub fn render(comparison: Comparison, shown: [Candidate]) -> Text {
+  proved require every candidate in shown {
+    candidate.is_right_for(comparison.tally, comparison.limits)
+  }
+
+  claim result.ends_with(conclusion(comparison))
+
+  tally = comparison.tally
+  limits = comparison.limits
   var sections = shown.map(candidate => boundary_table(tally, limits, candidate))
   sections.push(inputs(tally, limits))
   sections.push(comparison_table(tally, comparison.all()))
-  sections.push(conclusion(tally, limits, comparison))
+  sections.push(conclusion(comparison))
   sections.join("\n")
 }

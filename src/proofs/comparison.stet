@@ -1,4 +1,4 @@
-// The two ends of the search for the largest group.
+// Why the custom plans are accepted whenever any steps could be.
 part of comparison
 
 proof fn no_group_exceeds_the_tally(tally: Tally) {
@@ -21,4 +21,12 @@ proof fn groups_of_one_are_free(tally: Tally) {
   prove every i in 0..sizes.size { exact.pad(sizes[i]) == sizes[i] }
   prove every entry in tally.entries { exact.pad(entry.size) == entry.size }
   prove gives_cover(tally.entries, exact, 1) and padding_on(tally.entries, exact) == 0
+}
+
+proof fn custom_plans_miss_nothing(comparison: Comparison) {
+  claim if comparison.can_meet_limits() { comparison.least_waste.plan.verdict is :accepted }
+  claim if comparison.can_meet_limits() { comparison.most_cover.plan.verdict is :accepted }
+
+  no_group_exceeds_the_tally(comparison.tally)
+  groups_of_one_are_free(comparison.tally)
 }
