@@ -9,7 +9,7 @@ pub data Limits { header: FileSize, ceiling: Ceiling, min_group: GroupSize }
 pub type Percent = Decimal(4)
 
 // The most overhead that's allowed on the whole tally.
-pub type Ceiling = bytes(Int) | percent(Percent)
+pub type Ceiling = bytes(i128) | percent(Percent)
 
 // The unit is required, so that 10 can't be meant as one and read as the other.
 pub Ceiling is Shown, FromText {
@@ -25,14 +25,14 @@ pub Ceiling is Shown, FromText {
   fn read(text: Str) -> Ceiling? {
     if text.starts_with("-") { return none }
     if text.strip_suffix("%") is some(number) { return :percent(try Percent.read(number)) }
-    :bytes(try text.strip_suffix("B")?.to_int())
+    :bytes(i128.parse(try text.strip_suffix("B")) catch _ { return none })
   }
 }
 
 // The most whole bytes of overhead that are allowed on files that add up to `original` bytes.
 pub fn Ceiling.allowance(self, original: i128) -> Integer {
   match self {
-    :bytes(bytes) => Integer.from_int(bytes)
+    :bytes(bytes) => Integer.from_i128(bytes)
     :percent(percent) => {
       millionths = Integer.from_i128(original).mul_int(percent.units)
       millionths.div_rounded(Integer.from_int(1_000_000), :floor) else panic("a million isn't 0")

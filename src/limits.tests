@@ -3,6 +3,11 @@ test "a ceiling prints as it was written" {
   expect Ceiling.read(text)?.text() == text
 }
 
+test "any overhead can be given as a ceiling in bytes" {
+  expect Ceiling.read("{i128.max_value()}B") == :bytes(i128.max_value())
+  expect Ceiling.read("{i128.max_value()}0B") is none
+}
+
 test "a ceiling needs a unit, and is never negative or rounded" {
   text = each("", "10", "%", "B", "-1%", " -1%", "-1B", "1.5B", "4KB", "0.00005%", "10%%")
   expect Ceiling.read(text) is none

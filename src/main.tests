@@ -109,6 +109,16 @@ test "says what would have to change if no plan is accepted" with scenarios {
   })
 }
 
+test "advice can be followed even if its ceiling needs more than 64 bits" with scenarios {
+  with_tool(() => {
+    write_file("huge.csv", "size,count\n0,4\n4611686018427387904,1\n")
+    advice = run_command("huge.csv --min-group 5 --ceiling 0B").stdout
+    expect advice.contains("need a ceiling of 18,446,744,073,709,551,616 bytes.")
+    expect run_command("huge.csv --min-group 5 --ceiling 18446744073709551616B").exit_code == 0
+    expect run_command("huge.csv --min-group 5 --ceiling 18446744073709551615B").exit_code == 1
+  })
+}
+
 test "empty files have no percentage" with scenarios {
   with_tool(() => {
     run = run_command("- --ceiling 0% --min-group 1", input: "size,count\n0,1\n")
