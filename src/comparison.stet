@@ -4,8 +4,8 @@ part proofs/comparison
 import ./limits { GroupSize, Limits }
 import ./optimizer
 import ./plan {
-  Plan, gives_cover, group_of, is_affordable, is_cheapest_cover, is_within_reach, meets_limits,
-  padding_on,
+  Plan, can_be_met, gives_cover, group_of, is_affordable, is_cheapest_cover, is_within_reach,
+  meets_limits, padding_on,
 }
 import ./rounding { Boundaries, Digits, Rounding }
 import ./tally { Tally }
@@ -143,10 +143,7 @@ pub fn Comparison.all(self) -> List<Candidate> {
   @by_digits + [@least_waste, @most_cover]
 }
 
-// Whether any rounding at all meets both limits, even one that isn't compared.
-pub spec fn Comparison.can_meet_limits(self) -> Bool {
-  any rounding: Rounding { meets_limits(@tally.entries, rounding, @limits) }
-}
+pub spec fn Comparison.can_meet_limits(self) -> Bool { can_be_met(@tally.entries, @limits) }
 
 pub fn Comparison.accepted(self) -> List<Candidate> {
   claim result
@@ -160,6 +157,32 @@ pub fn Comparison.accepted(self) -> List<Candidate> {
 
   proof custom_plans_miss_nothing(self)
   @all().filter(candidate => candidate.plan.verdict is :accepted)
+}
+
+// The fewest bytes of overhead that give the minimum group. It's none if there are too few files.
+pub fn Comparison.lowest_ceiling(self) -> i128? {
+  claim (result is none) == (@tally.files < @limits.min_group)
+  claim every bytes: i128 {
+    can_be_met(@tally.entries, Limits { ..@limits, ceiling: :bytes(bytes) })
+      == (result is some(lowest) and bytes >= lowest)
+  }
+
+  proof no_group_exceeds_the_tally(@tally)
+  if @tally.files < @limits.min_group { none } else { @least_waste.plan.overhead }
+}
+
+// The largest minimum group that the ceiling allows. It's none if the headers alone are over it.
+pub fn Comparison.largest_min_group(self) -> GroupSize? {
+  spec original = @tally.entries.sum(entry => entry.size * entry.count)
+  claim (result is not none) == @limits.ceiling.is_met(@limits.header * @tally.files, original)
+  claim every min_group: GroupSize {
+    can_be_met(@tally.entries, Limits { ..@limits, min_group })
+      == (result is some(largest) and min_group <= largest)
+  }
+
+  proof groups_of_one_are_free(@tally)
+  widest = @most_cover.plan
+  if widest.verdict.is_within_ceiling { widest.smallest_group } else { none }
 }
 
 // The custom plans, and the plan with the most cover of those by digits that are within the

@@ -1,5 +1,6 @@
 // These tests run the real main on a simulated machine.
 import server/scenarios { CommandResult, run_command, write_file }
+import ./samples { WideRows }
 
 const sizes = "size,count\n90,3\n100,2\n120,4\n130,1\n200,2\n250,3\n"
 
@@ -106,6 +107,50 @@ test "says what would have to change if no plan is accepted" with scenarios {
       "The tally has only 15 files, which is less than the minimum group.",
       "The headers alone are over this ceiling.",
     )
+  })
+}
+
+// The number that follows these words in a report.
+fn number_after(words: Str, text: Str) -> i128? {
+  rest = try text.cut_text(words).1
+  i128.parse(rest.cut(' ').0.replace(",", "")) catch _ { panic("a number should follow") }
+}
+
+fn run_on_drawn(header: FileSize, ceiling: Str, min_group: i128) -> CommandResult {
+  run_command("drawn.csv --header {header} --ceiling {ceiling} --min-group {min_group}")
+}
+
+test "the printed advice works, and one byte less or one file more doesn't" (
+  rows: WideRows,
+  header: FileSize,
+  amount: u32,
+  is_percentage: Bool,
+  eighths: u8,
+) with scenarios {
+  files = i128(rows.sum(row => row.1))
+  min_group = 1 + files * (eighths % 9) / 8
+  ceiling = if is_percentage { "{amount}%" } else { "{amount}B" }
+  with_tool(() => {
+    write_file("drawn.csv", "size,count\n{rows.map(row => "{row.0},{row.1}\n").join("")}")
+    run = run_on_drawn(header, ceiling, min_group)
+    expect run.exit_code == if run.stdout.contains("\nAccepted: ") { 0 } else { 1 }
+    if run.exit_code == 0 { return }
+
+    if number_after("need a ceiling of ", run.stdout) is some(bytes) {
+      expect run_on_drawn(header, "{bytes}B", min_group).exit_code == 0
+      expect run_on_drawn(header, "{bytes - 1}B", min_group).exit_code == 1
+    } else {
+      expect number_after("The tally has only ", run.stdout) == files and files < min_group
+    }
+
+    if number_after("allows a minimum group of ", run.stdout) is some(group) {
+      expect run_on_drawn(header, ceiling, group).exit_code == 0
+      expect run_on_drawn(header, ceiling, group + 1).exit_code == 1
+    } else {
+      expect run.stdout.ends_with("The headers alone are over this ceiling.\n")
+      expect run_on_drawn(header, ceiling, 1).exit_code == 1
+      expect run_on_drawn(0, ceiling, 1).exit_code == 0
+    }
   })
 }
 

@@ -70,6 +70,11 @@ pub spec fn meets_limits(entries: [Entry], rounding: Rounding, limits: Limits) -
   is_affordable(entries, rounding, limits) and gives_cover(entries, rounding, limits.min_group)
 }
 
+// Whether any rounding at all meets both limits, even one that no design would choose.
+pub spec fn can_be_met(entries: [Entry], limits: Limits) -> Bool {
+  any rounding: Rounding { meets_limits(entries, rounding, limits) }
+}
+
 // Whether any rounding at all gives groups of this size within the ceiling.
 pub spec fn is_within_reach(entries: [Entry], limits: Limits, group: Int) -> Bool {
   any rounding: Rounding {

@@ -58,18 +58,15 @@ fn comparison_table(tally: Tally, candidates: [Candidate]) -> Text {
 
 // Says why no plan is accepted, and what would have to change.
 fn obstacles(comparison: Comparison) -> Text {
-  tally = comparison.tally
-  limits = comparison.limits
-  cheapest = comparison.least_waste.plan
-  cost = if tally.files < limits.min_group {
-    "The tally has only {file_count(tally.files)}, which is less than the minimum group."
+  cost = if comparison.lowest_ceiling() is some(bytes) {
+    "Groups of {file_count(comparison.limits.min_group)} need a ceiling of {byte_count(bytes)}."
   } else {
-    "Groups of {file_count(limits.min_group)} need a ceiling of {byte_count(cheapest.overhead)}."
+    all_files = file_count(comparison.tally.files)
+    "The tally has only {all_files}, which is less than the minimum group."
   }
 
-  widest = comparison.most_cover.plan
-  cover = if widest.verdict.is_within_ceiling {
-    "This ceiling allows a minimum group of {file_count(widest.smallest_group)}."
+  cover = if comparison.largest_min_group() is some(files) {
+    "This ceiling allows a minimum group of {file_count(files)}."
   } else {
     "The headers alone are over this ceiling."
   }

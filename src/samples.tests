@@ -24,3 +24,7 @@ pub fn generated_tally(rows: SmallRows) -> Tally {
 pub fn files_in(rows: SmallRows) -> List<SmallSize> {
   rows.flat_map(((size, count)) => List.filled(count, size))
 }
+
+// These reach the largest size, and eight of the largest counts nearly fill a tally.
+pub type WideCount = Int where 1 <= it < 1 << 60
+pub type WideRows = List<(FileSize, WideCount)> where 1 <= it.size <= 8
