@@ -1,6 +1,8 @@
-import ./exhaustive { all_outcomes }
-import ./samples { SmallCount, SmallRows, generated_tally, small_tally, tally_of }
-import ./tally { max_size }
+import random
+import ./exhaustive { Rows, all_outcomes }
+import ./limits { Percent }
+import ./samples { SmallCount, SmallRows, generated_tally, plain_rows, small_tally, tally_of }
+import ./tally { Entry, max_size }
 
 fn verdicts(ceiling: Int, min_group: GroupSize) -> List<Text> {
   comparison = Comparison(small_tally(), Limits { header: 4, ceiling: :bytes(ceiling), min_group })
@@ -28,19 +30,21 @@ test "the digits don't run out on the longest size" {
     == [:digits(62), :least_waste, :most_cover]
 }
 
-test "the custom plans are the best that there are" (
-  rows: SmallRows,
-  header: Bool,
-  ceiling: u8,
-  min_group: SmallCount,
-) {
-  tally = generated_tally(rows)
-  limits = Limits { header: Int(header), ceiling: :bytes(ceiling), min_group }
+fn expect_best_plans(rows: Rows, limits: Limits) {
+  tally = Tally(rows.map(((size, count)) => Entry { size, count }))
   comparison = Comparison(tally, limits)
-  affordable =
-    all_outcomes(rows).filter(way => way.padding + limits.header * tally.files <= ceiling)
+  allowance = match limits.ceiling {
+    :bytes(bytes) => bytes
+    :percent(percent) => rows
+        .sum(row => i128(row.0) * row.1)
+        .mul_div(percent.units, 1_000_000, :floor)
+      else panic("a drawn ceiling is near some plan's overhead")
+  }
 
-  is_possible = affordable.any(way => way.smallest_group >= min_group)
+  headers = rows.sum(row => i128(limits.header) * row.1)
+  affordable = all_outcomes(rows).filter(way => way.padding + headers <= allowance)
+
+  is_possible = affordable.any(way => way.smallest_group >= limits.min_group)
   expect (comparison.least_waste.plan.verdict is :accepted) == is_possible
   expect (comparison.most_cover.plan.verdict is :accepted) == is_possible
   expect comparison.accepted().is_empty() != is_possible
@@ -48,6 +52,51 @@ test "the custom plans are the best that there are" (
   if affordable.max_by(way => (way.smallest_group, -way.padding)) is some(best) {
     expect comparison.most_cover.plan.smallest_group == best.smallest_group
     expect comparison.most_cover.plan.padding == best.padding
+  }
+
+  covering = all_outcomes(rows).filter(way => way.smallest_group >= limits.min_group)
+  if covering.min_by(way => way.padding) is some(best) {
+    expect comparison.least_waste.plan.padding == best.padding
+  }
+}
+
+test "the custom plans are the best that there are" (
+  rows: SmallRows,
+  header: Bool,
+  ceiling: u8,
+  min_group: SmallCount,
+) {
+  limits = Limits { header: Int(header), ceiling: :bytes(ceiling), min_group }
+  expect_best_plans(plain_rows(rows), limits)
+}
+
+// Numbers of every length up to `bits` are equally likely, and so is every distance from the top.
+fn wide_number(edit rng: random.Rng, bits: Int) -> Int {
+  distance = rng.below(1 << rng.below(bits + 1))
+  if rng.below(2) == 0 { distance } else { (1 << bits) - distance }
+}
+
+// The limits are drawn at or just beside what some steps achieve, where a byte or a file decides.
+test "the custom plans are the best at any size and count, with either kind of ceiling" (
+  seed: u32,
+) {
+  var rng = random.new(seed)
+  rows = List.filled_by(
+    1 + rng.below(7),
+    _ => (wide_number(edit rng, 62), 1 + wide_number(edit rng, 60)),
+  )
+  header = wide_number(edit rng, 62) >> rng.below(64)
+  outcomes = all_outcomes(rows)
+  target = outcomes[rng.below(outcomes.size)]
+  min_group = target.smallest_group + rng.below(2)
+  overhead = target.padding + rows.sum(row => i128(header) * row.1)
+  bytes = max(overhead - rng.below(2), 0)
+  expect_best_plans(rows, Limits { header, ceiling: :bytes(bytes), min_group })
+
+  original = rows.sum(row => i128(row.0) * row.1)
+  if overhead.mul_div(1_000_000, original, :floor) is some(share) and share < Int.max_value() {
+    percent = Percent.units(Int(share) + rng.below(2))
+    expect_best_plans(rows, Limits { header, ceiling: :percent(percent), min_group })
   }
 }
 

@@ -2,7 +2,7 @@ import random
 import ./exhaustive { all_outcomes, outcome_of }
 import ./limits { Limits }
 import ./plan { Plan }
-import ./samples { SmallRows, generated_tally, small_tally, tally_of }
+import ./samples { SmallRows, generated_tally, plain_rows, small_tally, tally_of }
 import ./tally { Entry, max_size }
 
 test "from a step for each size to one step for all" {
@@ -24,22 +24,23 @@ test "the largest sizes and counts" {
 test "no steps give the same cover for less" (rows: SmallRows, choice: u8) {
   tally = generated_tally(rows)
   min_group = 1 + Int(choice) % tally.files
-  found = outcome_of(rows, cheapest_boundaries(tally, min_group).map(size => Int(size)))
+  steps = cheapest_boundaries(tally, min_group).map(size => Int(size))
+  found = outcome_of(plain_rows(rows), steps)
 
   expect found.smallest_group >= min_group
-  for other in all_outcomes(rows) {
+  for other in all_outcomes(plain_rows(rows)) {
     expect other.smallest_group < min_group or other.padding >= found.padding
   }
 }
 
 // Tries every start for every step.
-fn plain_least_padding(entries: [Entry], min_group: Int) -> Int? {
-  var least: List<Int?> = [0]
+fn plain_least_padding(entries: [Entry], min_group: Int) -> i128? {
+  var least: List<i128?> = [0]
   for end, top in entries {
-    var options = List<Int>(), files = 0, padding = 0
+    var options = List<i128>(), files = 0, padding: i128 = 0
     for start in reverse 0..end + 1 {
       files += entries[start].count
-      padding += entries[start].count * (top.size - entries[start].size)
+      padding += i128(entries[start].count) * (top.size - entries[start].size)
       if files >= min_group and least[start] is some(before) { options.push(before + padding) }
     }
 
@@ -51,14 +52,18 @@ fn plain_least_padding(entries: [Entry], min_group: Int) -> Int? {
 
 test "agrees with the plain search on long, uneven tallies" {
   var rng = random.new(each(0..100))
+  (size_bits, count_bits) = each((20, 10), (62, 56))
   tally = Tally(List.filled_by(200, _ => {
-    Entry { size: rng.below(2 << rng.below(20)), count: 1 + rng.below(1 << rng.below(10)) }
+    Entry {
+      size: rng.below(2 << rng.below(size_bits)),
+      count: 1 + rng.below(1 << rng.below(count_bits)),
+    }
   }))
 
   for min_group in [2, 30, 500, tally.files / 5, tally.files / 2] {
     limits = Limits { header: 0, ceiling: :bytes(0), min_group }
     plan = Plan(tally, :custom(cheapest_boundaries(tally, min_group)), limits)
     expect plan.smallest_group >= min_group
-    expect Int(plan.padding) == plain_least_padding(tally.entries, min_group)
+    expect plan.padding == plain_least_padding(tally.entries, min_group)
   }
 }

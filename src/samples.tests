@@ -20,6 +20,10 @@ pub fn generated_tally(rows: SmallRows) -> Tally {
   Tally(rows.map(((size, count)) => Entry { size, count }))
 }
 
+pub fn plain_rows(rows: SmallRows) -> List<(Int, Int)> {
+  rows.map(((size, count)) => (Int(size), Int(count)))
+}
+
 // Returns one size for each file.
 pub fn files_in(rows: SmallRows) -> List<SmallSize> {
   rows.flat_map(((size, count)) => List.filled(count, size))
