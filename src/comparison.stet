@@ -103,9 +103,11 @@ spec fn are_by_digits(candidates: [Candidate], tally: Tally, limits: Limits) -> 
 fn digit_candidates(tally: Tally, limits: Limits) -> List<Candidate> {
   claim are_by_digits(result, tally, limits)
 
+  proof keeping_every_digit_pads_nothing(tally)
   var candidates = List<Candidate>()
   loop {
-    invariant are_by_digits(candidates, tally, limits)
+    invariant are_by_digits(candidates, tally, limits) and candidates.size < 63
+    decreases 63 - candidates.size
 
     candidate = Candidate(:digits(candidates.size + 1), tally, limits)
     candidates.push(candidate)
@@ -126,6 +128,7 @@ pub type Comparison {
   claim @most_cover.design is :most_cover and @most_cover.is_right_for(@tally, @limits)
 
 pub fn Comparison.new(tally: Tally, limits: Limits) -> Comparison {
+  claim terminates
   claim result.tally == tally and result.limits == limits
 
   Comparison {

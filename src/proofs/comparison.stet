@@ -30,3 +30,9 @@ proof fn custom_plans_miss_nothing(comparison: Comparison) {
   no_group_exceeds_the_tally(comparison.tally)
   groups_of_one_are_free(comparison.tally)
 }
+
+proof fn keeping_every_digit_pads_nothing(tally: Tally) {
+  claim padding_on(tally.entries, :leading_digits(63)) == 0
+
+  prove every entry in tally.entries { Rounding.leading_digits(63).pad(entry.size) == entry.size }
+}
