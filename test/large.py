@@ -1,6 +1,6 @@
 #!/usr/bin/env python3
-# Runs the built program on a million rows and on the largest numbers, and then recounts its report
-# from the printed boundaries alone.
+# Runs the built program on a million rows, on the largest numbers and on many small tallies, and
+# then recounts each report from the printed boundaries alone.
 import bisect
 import os
 import random
@@ -12,9 +12,27 @@ def numbers(cells):
     return [int(cell.replace(",", "")) for cell in cells]
 
 
-def check_table(lines, tally, min_group):
+def check_ranges(name, starts, ends):
+    """Each row has to run from just above the step below it, which may have no files."""
+    if name.startswith("digits-"):
+        digits = int(name.removeprefix("digits-"))
+
+        def round_down(size):
+            dropped = max(size.bit_length() - digits, 0)
+            return size >> dropped << dropped
+
+        assert all(round_down(end) == end for end in ends), name
+        steps_below = [round_down(end - 1) for end in ends]
+    else:
+        steps_below = [-1, *ends[:-1]]
+
+    assert list(starts) == [step + 1 for step in steps_below], name
+
+
+def check_table(name, lines, tally, min_group):
     """Returns the files in each step, and the padding of them all."""
     starts, ends, printed_files, printed_padding = zip(*(numbers(line.split()[:4]) for line in lines))
+    check_ranges(name, starts, ends)
     files, padding = [0] * len(lines), [0] * len(lines)
     for size, count in tally:
         step = bisect.bisect_left(ends, size)
@@ -27,33 +45,53 @@ def check_table(lines, tally, min_group):
     return files, sum(padding)
 
 
-def check_report(tally, percent, min_group, header, exit_code):
+def check_report(tally, percent, min_group, header):
+    """Returns the exit code."""
     options = [f"--ceiling={percent}%", f"--min-group={min_group}", f"--header={header}"]
     text = "size,count\n" + "".join(f"{size},{count}\n" for size, count in tally)
     run = subprocess.run(
         [os.environ["PROGRAM"], "-", *options], input=text, capture_output=True, text=True
     )
-    assert run.returncode == exit_code, (run.returncode, run.stderr)
+    assert run.stderr == "", (run.returncode, run.stderr)
 
-    *tables, _inputs, summary, _conclusion = run.stdout.split("\n\n")
-    assert len(tables) == 3
+    *tables, _inputs, summary, conclusion = run.stdout.split("\n\n")
     plans = {line.split()[0]: re.split(" {2,}", line)[1:] for line in summary.splitlines()}
     original = sum(size * count for size, count in tally)
+    are_headers_affordable = header * sum(count for _, count in tally) * 100 <= original * percent
+    assert len(tables) == (3 if are_headers_affordable else 2)
     for table in tables:
         title, _columns, *lines, _rule = table.splitlines()
-        files, padding = check_table(lines, tally, min_group)
+        name = title.split()[0]
+        files, padding = check_table(name, lines, tally, min_group)
         overhead = padding + header * sum(files)
         thin = sum(n < min_group for n in files)
 
-        *totals, _share, verdict = plans[title.split()[0]]
+        *totals, _share, verdict = plans[name]
         assert numbers(totals) == [len(files), min(files), thin, overhead], title
-        assert (verdict == "accepted") == (thin == 0 and overhead * 100 <= original * percent), title
+        faults = ["over ceiling"] * (overhead * 100 > original * percent) + ["thin"] * (thin > 0)
+        assert verdict == (", ".join(faults) or "accepted"), title
+
+        heading, figures = title.split(": ")
+        exposed = sum(n for n in files if n < min_group)
+        assert heading == f"{name} ({verdict})"
+        printed = numbers(figure.split()[0] for figure in figures.split(", "))
+        assert printed == ([padding, exposed] if exposed else [padding]), title
+
+    accepted = [name for name, cells in plans.items() if cells[-1] == "accepted"]
+    first_line = f"Accepted: {', '.join(accepted)}" if accepted else "No plan is accepted."
+    assert conclusion.splitlines()[0] == first_line
+    assert run.returncode == (0 if accepted else 1)
+    return run.returncode
 
 
 rng = random.Random(1)
 million = [(int(rng.lognormvariate(16, 2)), rng.randint(1, 20)) for _ in range(1_000_000)]
-check_report(million, percent=5, min_group=500, header=64, exit_code=0)
-check_report(million[:10_000], percent=1, min_group=5_000, header=64, exit_code=1)
+assert check_report(million, percent=5, min_group=500, header=64) == 0
+assert check_report(million[:10_000], percent=1, min_group=5_000, header=64) == 1
 
 extremes = [(0, 2**62), (2**61 + 1, 2**62 - 2), (2**62, 1)]
-check_report(extremes, percent=500, min_group=2, header=2**62, exit_code=0)
+assert check_report(extremes, percent=500, min_group=2, header=2**62) == 0
+
+for _ in range(300):
+    small = [(rng.getrandbits(rng.randint(1, 12)), rng.randint(1, 5)) for _ in range(rng.randint(1, 12))]
+    check_report(small, rng.randint(0, 60), min_group=rng.randint(1, 10), header=rng.randint(0, 8))
