@@ -4,8 +4,8 @@ part proofs/comparison
 import ./limits { GroupSize, Limits }
 import ./optimizer
 import ./plan {
-  Plan, can_be_met, gives_cover, group_of, is_affordable, is_cheapest_cover, is_within_reach,
-  meets_limits, padding_on,
+  Plan, can_be_met, gives_cover, is_affordable, is_cheapest_cover, is_within_reach, meets_limits,
+  padding_on,
 }
 import ./rounding { Boundaries, Digits, Rounding }
 import ./tally { Tally }
@@ -103,10 +103,8 @@ spec fn are_by_digits(candidates: [Candidate], tally: Tally, limits: Limits) -> 
 fn digit_candidates(tally: Tally, limits: Limits) -> List<Candidate> {
   claim are_by_digits(result, tally, limits)
 
-  proof keeping_every_digit_pads_nothing(tally)
   var candidates = List<Candidate>()
   loop {
-    invariant are_by_digits(candidates, tally, limits) and candidates.size < 63
     decreases 63 - candidates.size
 
     candidate = Candidate(:digits(candidates.size + 1), tally, limits)

@@ -13,7 +13,7 @@ part proofs/optimizer, proofs/starts
 
 import ./limits { GroupSize }
 import ./plan { files_padded_to, gives_cover, group_of, is_cheapest_cover, padding_on }
-import ./rounding { Boundaries, Rounding, padding_keeps_order }
+import ./rounding { Boundaries, Rounding }
 import ./tally { Entry, FileSize, Tally }
 
 // The cheapest way to send the tally's first `end` entries.
@@ -43,6 +43,8 @@ fn Starts.add(edit self, prefixes: [Prefix], start: Size) {
 
   while @queue.size >= 2 {
     invariant @are_in_order(prefixes[..start])
+
+    // With the new start, those that are left are as good as any that has been dropped.
     invariant has_the_best(@queue.items() + [start], prefixes[..start + 1], @asked)
 
     before = prefixes[@queue[@queue.size - 2]]
@@ -66,8 +68,6 @@ fn Starts.best_for(edit self, prefixes: [Prefix], size: FileSize) -> Size? {
 
   @asked = proof_only(size)
   while @queue.size >= 2 and break_even(prefixes[@queue[0]], prefixes[@queue[1]]) < size {
-    invariant @are_hull_of(prefixes) and @asked == size
-
     proof the_first_is_needless(self, prefixes)
     _ = @queue.pop_front()
   }
@@ -126,7 +126,6 @@ pub fn cheapest_boundaries(tally: Tally, min_group: GroupSize) -> Boundaries {
   prefixes = cheapest_prefixes(tally, min_group)
   var boundaries = List<FileSize>(), at = prefixes.size - 1
   while prefixes[at].last_step is some(step) {
-    invariant 0 <= at < prefixes.size
     invariant steps_to(prefixes, at) + boundaries.reversed()
       == steps_to(prefixes, prefixes.size - 1)
 

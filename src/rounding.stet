@@ -72,41 +72,14 @@ pub fn Rounding.start_of(self, step: FileSize) -> FileSize {
   proved require @pad(step) == step
   claim every size: FileSize { (@pad(size) == step) == (result <= size <= step) }
 
-  start = step.partition_point(size => @pad(size) < step)
-  prove every size: FileSize { (@pad(size) == step) == (start <= size <= step) } by {
-    if size < start {
-      padding_keeps_order(self, size, start - 1)
-    } else if size <= step {
-      padding_keeps_order(self, start, size)
-      padding_keeps_order(self, size, step)
-    }
-  }
-
-  start
-}
-
-// A file is never padded past a size to which some other file is padded.
-proof fn no_step_is_skipped(rounding: Rounding, size: FileSize, other: FileSize) {
-  require size <= rounding.pad(other)
-  claim rounding.pad(size) <= rounding.pad(other)
-
-  match rounding {
-    :leading_digits(digits) => leading_digits_add_the_least(size, rounding.pad(other), digits)
-    :custom(boundaries) => if boundaries.all(step => step < other) {
-      leading_digits_add_the_least(size, rounding.pad(other), 1)
-    }
-  }
+  step.partition_point(size => @pad(size) < step)
 }
 
 pub proof fn padding_again_changes_nothing(rounding: Rounding, size: FileSize) {
   claim rounding.pad(rounding.pad(size)) == rounding.pad(size)
-
-  no_step_is_skipped(rounding, rounding.pad(size), size)
 }
 
 pub proof fn padding_keeps_order(rounding: Rounding, small: FileSize, large: FileSize) {
   require small <= large
   claim rounding.pad(small) <= rounding.pad(large)
-
-  no_step_is_skipped(rounding, small, large)
 }

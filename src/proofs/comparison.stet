@@ -3,10 +3,6 @@ part of comparison
 
 proof fn no_group_exceeds_the_tally(tally: Tally) {
   claim every rounding: Rounding { not gives_cover(tally.entries, rounding, tally.files + 1) }
-
-  prove every rounding: Rounding {
-    group_of(tally.entries, rounding, tally.entries[0]) <= tally.files
-  }
 }
 
 // A step for each size pads nothing.
@@ -18,7 +14,6 @@ proof fn groups_of_one_are_free(tally: Tally) {
 
   sizes: Boundaries = tally.entries.map(entry => entry.size)
   exact = Rounding.custom(sizes)
-  prove every i in 0..sizes.size { exact.pad(sizes[i]) == sizes[i] }
   prove every entry in tally.entries { exact.pad(entry.size) == entry.size }
   prove gives_cover(tally.entries, exact, 1) and padding_on(tally.entries, exact) == 0
 }
@@ -29,10 +24,4 @@ proof fn custom_plans_miss_nothing(comparison: Comparison) {
 
   no_group_exceeds_the_tally(comparison.tally)
   groups_of_one_are_free(comparison.tally)
-}
-
-proof fn keeping_every_digit_pads_nothing(tally: Tally) {
-  claim padding_on(tally.entries, :leading_digits(63)) == 0
-
-  prove every entry in tally.entries { Rounding.leading_digits(63).pad(entry.size) == entry.size }
 }

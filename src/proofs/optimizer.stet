@@ -77,11 +77,6 @@ spec fn is_run(tally: Tally, rounding: Rounding, start: Int, end: Int, size: Int
     and every i in start..end { rounding.pad(tally.entries[i].size) == size }
 }
 
-proof fn sizes_rise(tally: Tally, low: Int, high: Int) {
-  require 0 <= low <= high < tally.entries.size
-  claim low == high or tally.entries[low].size < tally.entries[high].size
-}
-
 // A prefix's last step takes the entries that the prefix before it left.
 proof fn last_step_is_a_run(
   tally: Tally,
@@ -97,21 +92,13 @@ proof fn last_step_is_a_run(
   }
 
   if prefixes[at].last_step is some(step) {
-    prove is_linked(tally, min_group, prefixes, at)
-    prove is_linked(tally, min_group, prefixes, step.previous)
     start = prefixes[step.previous].end
     end = prefixes[at].end
     below = steps_to(prefixes, step.previous).size
-    prove below < boundaries.size and boundaries[below] == step.size
-    prove if below > 0 {
-      start > 0 and boundaries[below - 1] == tally.entries[start - 1].size
-    }
 
     prove every i in start..end {
       Rounding.custom(boundaries).pad(tally.entries[i].size) == step.size
     } by {
-      sizes_rise(tally, i, end - 1)
-      if start > 0 { sizes_rise(tally, start - 1, i) }
       pads_to_next_boundary(boundaries, below, tally.entries[i].size)
     }
   }
@@ -157,8 +144,6 @@ proof fn steps_give_cover(
 
   claim prefixes[at].sent == sent_before(tally, :custom(boundaries), prefixes[at].end)
 
-  prove is_linked(tally, min_group, prefixes, at)
-
   if prefixes[at].last_step is some(step) {
     prove is_linked(tally, min_group, prefixes, step.previous)
     steps_give_cover(tally, min_group, prefixes, step.previous, boundaries)
@@ -191,9 +176,6 @@ spec fn run_start(tally: Tally, rounding: Rounding, end: Int, size: Int) -> Int 
 proof fn padded_sizes_rise(tally: Tally, rounding: Rounding, low: Int, high: Int) {
   require 0 <= low <= high < tally.entries.size
   claim rounding.pad(tally.entries[low].size) <= rounding.pad(tally.entries[high].size)
-
-  sizes_rise(tally, low, high)
-  padding_keeps_order(rounding, tally.entries[low].size, tally.entries[high].size)
 }
 
 proof fn a_whole_run_is_a_group(tally: Tally, rounding: Rounding, start: Int, end: Int, size: Int) {
@@ -202,18 +184,13 @@ proof fn a_whole_run_is_a_group(tally: Tally, rounding: Rounding, start: Int, en
   claim files_padded_to(tally.entries, rounding, size)
     == files_before(tally, end) - files_before(tally, start)
 
-  prove every i in 0..start { rounding.pad(tally.entries[i].size) < size } by {
-    padded_sizes_rise(tally, rounding, i, start - 1)
-    padded_sizes_rise(tally, rounding, start - 1, start)
-  }
+  prove every i in 0..start { rounding.pad(tally.entries[i].size) < size }
 
   prove every i in end..tally.entries.size { rounding.pad(tally.entries[i].size) > size } by {
-    padded_sizes_rise(tally, rounding, end - 1, end)
     padded_sizes_rise(tally, rounding, end, i)
   }
 
   prove files_padded_to(tally.entries[..start], rounding, size) == 0
-  prove files_padded_to(tally.entries[end..], rounding, size) == 0
 
   a_run_shares_a_group(tally, rounding, start, end, size)
 }
@@ -234,19 +211,13 @@ proof fn no_rounding_beats_the_prefixes(
     prefix.end == end and prefix.sent <= sent_before(tally, other, end)
   }
 
-  if end == 0 {
-    if prefixes.find_where(prefix => prefix.end == 0) is some(at) {
-      prove is_linked(tally, min_group, prefixes, at)
-    }
-  } else {
+  if end > 0 {
     size = other.pad(tally.entries[end - 1].size)
     start = run_start(tally, other, end, size)
-    prove start < end
     a_whole_run_is_a_group(tally, other, start, end, size)
     cost_of_a_run(tally, other, start, end, size)
     no_rounding_beats_the_prefixes(tally, min_group, prefixes, other, start)
     prove group_of(tally.entries, other, tally.entries[end - 1]) >= min_group
-    prove files_before(tally, end) >= min_group
     if prefixes.find_where(prefix => prefix.end == end) is some(at)
         and prefixes.find_where(
           prefix => prefix.end == start and prefix.sent <= sent_before(tally, other, start)
@@ -254,15 +225,8 @@ proof fn no_rounding_beats_the_prefixes(
       prove is_linked(tally, min_group, prefixes, at)
       prove is_linked(tally, min_group, prefixes, previous)
       prove prefixes[at].sent <= sent_from(prefixes[previous], prefixes[at].files, size)
-      prove prefixes[at].sent <= sent_before(tally, other, end)
     }
   }
-}
-
-proof fn padding_is_what_is_added(tally: Tally, rounding: Rounding) {
-  claim padding_on(tally.entries, rounding)
-    == sent_before(tally, rounding, tally.entries.size)
-      - tally.entries.sum(entry => entry.size * entry.count)
 }
 
 proof fn steps_are_cheapest(
@@ -280,13 +244,11 @@ proof fn steps_are_cheapest(
   claim is_cheapest_cover(tally.entries, :custom(boundaries), min_group)
 
   steps_give_cover(tally, min_group, prefixes, prefixes.size - 1, boundaries)
-  padding_is_what_is_added(tally, :custom(boundaries))
   prove every other: Rounding {
     if gives_cover(tally.entries, other, min_group) {
       padding_on(tally.entries, :custom(boundaries)) <= padding_on(tally.entries, other)
     }
   } by {
     no_rounding_beats_the_prefixes(tally, min_group, prefixes, other, tally.entries.size)
-    padding_is_what_is_added(tally, other)
   }
 }

@@ -80,6 +80,7 @@ proof fn the_last_is_needless(starts: Starts, prefixes: [Prefix], new: Size) {
   prove every size: FileSize {
     is_as_good(before, last, size) or is_as_good(prefixes[new], last, size)
   } by {
+    // Up to one crossing `before` is as good, and past the other the new start is.
     the_later_wins_past_the_crossing(before, last, size)
     the_later_wins_past_the_crossing(last, prefixes[new], size)
   }
@@ -111,16 +112,8 @@ proof fn the_first_is_best(starts: Starts, prefixes: [Prefix]) {
   claim every other in prefixes { is_as_good(prefixes[queue[0]], other, starts.asked) }
 
   prove every i in 1..queue.size {
-    crossing(prefixes[queue[i - 1]], prefixes[queue[i]]) >= starts.asked
-  }
-
-  prove every i in 1..queue.size {
     is_as_good(prefixes[queue[i - 1]], prefixes[queue[i]], starts.asked)
   } by {
     the_later_wins_past_the_crossing(prefixes[queue[i - 1]], prefixes[queue[i]], starts.asked)
-  }
-
-  prove every i in 0..queue.size {
-    is_as_good(prefixes[queue[0]], prefixes[queue[i]], starts.asked)
   }
 }
