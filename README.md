@@ -65,16 +65,39 @@ The exit code is 0 if a plan is accepted, 1 if none is, 2 for a bad option or ta
 report couldn't be written. If none is accepted, the report says what would have to change.
 
 ## What's proved
-- A padded size is never smaller than the original, and padding it again changes nothing.
-- A file goes to the lowest step that can hold it.
-- A plan is accepted exactly when it meets both the ceiling and the minimum group on the tally.
-- A plan's overhead in bytes, and the number of files in each of its steps, are exact.
-- Sorting and merging the tally's rows keeps the number of files of each size.
+These hold for every tally and all limits, in any run that doesn't stop on a run-time check.
+
+- **Padding.** A padded size is never smaller than the original, and padding it again changes
+  nothing. A file goes to the lowest step that can hold it.
+- **The tally.** Sorting and merging its rows keeps the number of files of each size.
+- **Acceptance.** A plan is accepted exactly when it meets both the ceiling and the minimum group on
+  the tally. The `Accepted:` line names just the compared plans that do.
+- **The plans are what their names say.** `digits-N` rounds to N leading digits. `least-waste` gives
+  the minimum group if the tally has that many files, and no steps give it for less padding. No steps
+  within the ceiling have a larger smallest group than `most-cover`, or the same one for less padding.
+- **No solution is missed.** If any steps at all could meet both limits, both custom plans are
+  accepted. The search always ends.
+- **The figures are exact.** For a plan, those are its padding and overhead in bytes, its number of
+  steps, its smallest group, its thin steps and its files without cover. For a step, they're its
+  files and its padding, and the sizes from `From` to `Pad to` are just those that are padded to it.
+- **The advice is exact.** The ceiling that it names is the lowest that gives an accepted plan, and
+  the minimum group is the largest, with the other options left as they are.
+- **The exit code.** Once the options and the tally are read, it's 0 if any steps could meet both
+  limits and 1 if none could, or 3 if the report couldn't be written. A refused tally gives 2.
+
+The proofs start from the rows and options as they were parsed. Apart from the `Accepted:` line, they
+end at the numbers that the report is given, and not at its text. `stet prove --list-claims` lists
+the claims, and their lemmas are in src/proofs/.
 
 ## What's only tested
-- That the custom plans are the best possible, so that one is accepted whenever any steps could be.
-  They're compared with an exhaustive search on small tallies, and with a plain quadratic one on
-  longer ones.
-- Reading the tally and the options, the report's other figures and its printing, and the exit code.
-  test/large.py recounts the printed report on a million rows.
-- That the totals fit at the largest sizes and counts. Overflow is also checked at run time.
+- Reading the tally and the options, and the exit code for a bad option.
+- That each figure and plan name is printed in its place, and the figures that aren't listed above,
+  such as the share. test/large.py recounts printed reports on a million rows, on the largest
+  numbers and on 300 small tallies. Another test follows the printed advice on drawn tallies, and
+  tries one byte less and one file more.
+- Which `digits-N` plans are compared, and which tables are shown.
+- That the bit formula by which the claims define "N leading digits" agrees with written binary.
+- That no total overflows and no index is out of range. Both are also checked at run time, so such a
+  fault would stop the command and not give a wrong plan. The custom plans are compared with an
+  exhaustive search at sizes up to 2^62 and counts up to 2^60, with both kinds of ceiling, and with a
+  plain quadratic search on longer tallies.
