@@ -73,8 +73,9 @@ These hold for every tally and all limits, in any run that doesn't stop on a run
 - **Acceptance.** A plan is accepted exactly when it meets both the ceiling and the minimum group on
   the tally. The `Accepted:` line names just the compared plans that do.
 - **The plans are what their names say.** `digits-N` rounds to N leading digits. `least-waste` gives
-  the minimum group if the tally has that many files, and no steps give it for less padding. No steps
-  within the ceiling have a larger smallest group than `most-cover`, or the same one for less padding.
+  the minimum group if the tally has that many files, and no steps give it for less padding. No
+  steps within the ceiling have a larger smallest group than `most-cover`, or the same one for less
+  padding.
 - **No solution is missed.** If any steps at all could meet both limits, both custom plans are
   accepted. The search always ends.
 - **The figures are exact.** For a plan, those are its padding and overhead in bytes, its number of
@@ -85,9 +86,9 @@ These hold for every tally and all limits, in any run that doesn't stop on a run
 - **The exit code.** Once the options and the tally are read, it's 0 if any steps could meet both
   limits and 1 if none could, or 3 if the report couldn't be written. A refused tally gives 2.
 
-The proofs start from the rows and options as they were parsed. Apart from the `Accepted:` line, they
-end at the numbers that the report is given, and not at its text. `stet prove --list-claims` lists
-the claims, and their lemmas are in src/proofs/.
+The proofs start from the rows and options as they were parsed. Apart from the `Accepted:` line,
+they end at the numbers that the report is given, and not at its text. `stet prove --list-claims`
+lists the claims, and their lemmas are in src/proofs/.
 
 ## What's only tested
 - Reading the tally and the options, and the exit code for a bad option.
@@ -99,5 +100,5 @@ the claims, and their lemmas are in src/proofs/.
 - That the bit formula by which the claims define "N leading digits" agrees with written binary.
 - That no total overflows and no index is out of range. Both are also checked at run time, so such a
   fault would stop the command and not give a wrong plan. The custom plans are compared with an
-  exhaustive search at sizes up to 2^62 and counts up to 2^60, with both kinds of ceiling, and with a
-  plain quadratic search on longer tallies.
+  exhaustive search at sizes up to 2^62 and counts up to 2^60, with both kinds of ceiling, and with
+  a plain quadratic search on longer tallies.

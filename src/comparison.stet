@@ -140,6 +140,8 @@ pub fn Comparison.new(tally: Tally, limits: Limits) -> Comparison {
 
 pub fn Comparison.all(self) -> List<Candidate> {
   claim every candidate in result { candidate.is_right_for(@tally, @limits) }
+  claim result.has(@least_waste) and result.has(@most_cover)
+  claim every candidate in @by_digits { result.has(candidate) }
 
   @by_digits + [@least_waste, @most_cover]
 }

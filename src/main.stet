@@ -39,7 +39,8 @@ fn read_tally(path: Path?) -> Tally {
 }
 
 fn main() -> u8 {
-  // A tally that's read gets a report, on that tally and the limits that were given.
+  // Input that isn't refused gets a report, on the tally and the limits that were given.
+  claim cli.read<Options> failed _ or read_tally called
   claim after read_tally(_) returned _ { io.write_stdout called }
   claim before io.write_stdout(output) {
     any report.render(_, _) returned text { output == text.bytes }
