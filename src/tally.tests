@@ -11,6 +11,10 @@ test "columns are found by name" {
   expect Tally.parse("\u{feff}kind,count,size\r\nphoto,2,900\r\n\r\n") == tally_of([(900, 2)])
 }
 
+test "other columns may share a name" {
+  expect Tally.parse("size,unit,count,unit\n900,bytes,2,files\n") == tally_of([(900, 2)])
+}
+
 test "a tally needs a file" {
   expect Tally.parse(each("size,count\n", "size,count\n5,0\n")) fails Problem.no_files
 }
