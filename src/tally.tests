@@ -1,4 +1,4 @@
-import ./samples { tally_of }
+import ./samples { WideRows, tally_of }
 
 test "rows are sorted and merged, and those with no files are dropped" {
   tally = Tally.parse("size,count\n30,1\n0,2\n20,0\n30,4\n")
@@ -13,6 +13,40 @@ test "columns are found by name" {
 
 test "other columns may share a name" {
   expect Tally.parse("size,unit,count,unit\n900,bytes,2,files\n") == tally_of([(900, 2)])
+}
+
+const column_names: List<Text> = ["unit", "note", "", "Size", "size", "count"]
+
+data ExtraColumn { name_choice: u8, position: u8, cell: Text }
+type ExtraColumns = List<ExtraColumn> where it.size <= 4
+
+fn ExtraColumn.name(self) -> Text { column_names[@name_choice % column_names.size] }
+
+fn csv_of(rows: WideRows, extras: [ExtraColumn], line_ending: csv.LineEnding) -> Text {
+  var lines: List<List<Text>> = [["size", "count"]]
+  for (size, count) in rows { lines.push(["{size}", "{count}"]) }
+  for extra in extras {
+    at = extra.position % (lines[0].size + 1)
+    lines[0].insert(at, extra.name())
+    for edit line in lines[1..] { line.insert(at, extra.cell) }
+  }
+
+  var writer = csv.Writer.for_programs(',', line_ending)
+  for line in lines { writer.write_row(line) }
+  writer.take_text()
+}
+
+test "more columns change nothing, unless one is a second size or count" (
+  rows: WideRows,
+  extras: ExtraColumns,
+  line_ending: csv.LineEnding,
+) {
+  text = csv_of(rows, extras, line_ending)
+  if extras.any(extra => extra.name() is "size" | "count") {
+    expect Tally.parse(text) fails csv.ParseError { line: 1, kind: :duplicate_column }
+  } else {
+    expect Tally.parse(text) == Tally(rows.map(((size, count)) => Entry { size, count }))
+  }
 }
 
 test "a tally needs a file" {
