@@ -19,7 +19,9 @@
 
 ## Other rules
 - A size or a header is 0 to 2^62 bytes, and a tally has 1 to 2^63 - 1 files. Others are refused.
-- A tally's rows may be in any order, repeat a size or have a count of 0. Other columns are ignored.
+- A tally's rows may be in any order, repeat a size or have a count of 0.
+- A tally is UTF-8, and has exactly one `size` and one `count` column. Other columns are ignored,
+  even if they share a name.
 - A step with no files isn't thin, and isn't listed or counted.
 - A ceiling in bytes is 0 to 2^127 - 1, so any that the advice names can be given.
 - A percentage has at most four decimals. A ceiling rounds down to whole bytes, and a printed share

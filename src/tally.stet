@@ -64,8 +64,27 @@ pub fn Tally.new(take rows: List<Entry>) -> Tally {
   Tally { entries, files }
 }
 
-// Reads CSV that has the columns size and count.
-pub fn Tally.parse(text: Str) -> Tally { Tally(csv.decode<Entry>(text, ',')) }
+// With a second size or count, there's no telling which one is meant.
+fn refuse_repeated_columns(text: Str) {
+  var header = csv.reader(text, ',')
+  if not header.next() { return }
+  for name in csv.column_names<Entry>() {
+    if header.row.count(cell => cell == name) > 1 {
+      fail csv.ParseError { line: header.line, kind: :duplicate_column }
+    }
+  }
+}
+
+// Reads CSV that has the columns size and count. Any others may share a name, and be of any length.
+pub fn Tally.parse(text: Str) -> Tally {
+  refuse_repeated_columns(text)
+  options = csv.Options {
+    header_rules: csv.HeaderRules { duplicate_names: :first },
+    max_row_bytes: text.size,
+  }
+
+  Tally(csv.decode_with<Entry>(text, options))
+}
 
 // The size of all the files together, without padding or headers.
 pub fn Tally.bytes(self) -> i128 { @entries.sum(entry => i128(entry.size) * entry.count) }

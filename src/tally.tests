@@ -15,6 +15,10 @@ test "other columns may share a name" {
   expect Tally.parse("size,unit,count,unit\n900,bytes,2,files\n") == tally_of([(900, 2)])
 }
 
+test "another column may be longer than the CSV library's usual limit of 1 MiB" {
+  expect Tally.parse("size,count,note\n900,2,{"x".repeat(1 << 20)}") == tally_of([(900, 2)])
+}
+
 const column_names: List<Text> = ["unit", "note", "", "Size", "size", "count"]
 
 data ExtraColumn { name_choice: u8, position: u8, cell: Text }
