@@ -164,6 +164,16 @@ test "advice can be followed even if its ceiling needs more than 64 bits" with s
   })
 }
 
+test "advice of 1,000 or more is also printed in a form that the options accept" with scenarios {
+  with_tool(() => {
+    write_file("photos.csv", "size,count\n1000000,1500\n1200000,1500\n")
+    advice = run_command("photos.csv --ceiling 1% --min-group 2000").stdout
+    expect run_command("photos.csv --ceiling 300000000B --min-group 2000").exit_code == 0
+    expect run_command("photos.csv --ceiling 1% --min-group 1500").exit_code == 0
+    expect advice.contains("300000000B") and advice.contains("1500")
+  })
+}
+
 test "empty files have no percentage" with scenarios {
   with_tool(() => {
     run = run_command("- --ceiling 0% --min-group 1", input: "size,count\n0,1\n")
