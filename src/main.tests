@@ -116,6 +116,9 @@ fn number_after(words: Str, text: Str) -> i128? {
   i128.parse(rest.cut(' ').0.replace(",", "")) catch _ { panic("a number should follow") }
 }
 
+// The value that a report advises for an option, just as it's printed.
+fn advised(option: Str, text: Str) -> Str? { (try text.cut_text("({option} ").1).cut(')').0 }
+
 fn run_on_drawn(header: FileSize, ceiling: Str, min_group: i128) -> CommandResult {
   run_command("drawn.csv --header {header} --ceiling {ceiling} --min-group {min_group}")
 }
@@ -137,6 +140,7 @@ test "the printed advice works, and one byte less or one file more doesn't" (
     if run.exit_code == 0 { return }
 
     if number_after("need a ceiling of ", run.stdout) is some(bytes) {
+      expect advised("--ceiling", run.stdout) == "{bytes}B"
       expect run_on_drawn(header, "{bytes}B", min_group).exit_code == 0
       expect run_on_drawn(header, "{bytes - 1}B", min_group).exit_code == 1
     } else {
@@ -144,6 +148,7 @@ test "the printed advice works, and one byte less or one file more doesn't" (
     }
 
     if number_after("allows a minimum group of ", run.stdout) is some(group) {
+      expect advised("--min-group", run.stdout) == "{group}"
       expect run_on_drawn(header, ceiling, group).exit_code == 0
       expect run_on_drawn(header, ceiling, group + 1).exit_code == 1
     } else {
