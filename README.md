@@ -62,7 +62,8 @@ tally, and real traffic may fill the steps differently. The command above prints
     Accepted: least-waste, most-cover
 
 The exit code is 0 if a plan is accepted, 1 if none is, 2 for a bad option or tally, and 3 if the
-report couldn't be written. If none is accepted, the report says what would have to change.
+report couldn't be written. If none is accepted, the report says what would have to change, with an
+option that can be copied, such as `--ceiling 230B`.
 
 ## What's proved
 These hold for every tally and all limits, in any run that doesn't stop on a run-time check.

@@ -97,8 +97,8 @@ test "says what would have to change if no plan is accepted" with scenarios {
   with_tool(() => {
     expect_rejection(
       "--ceiling 229B --min-group 5",
-      "Groups of 5 files need a ceiling of 230 bytes.",
-      "This ceiling allows a minimum group of 3 files.",
+      "Groups of 5 files need a ceiling of 230 bytes (--ceiling 230B).",
+      "This ceiling allows a minimum group of 3 files (--min-group 3).",
     )
     expect run_command("sizes.csv --header 4 --ceiling 230B --min-group 5").exit_code == 0
     expect run_command("sizes.csv --header 4 --ceiling 229B --min-group 3").exit_code == 0
@@ -163,7 +163,9 @@ test "advice can be followed even if its ceiling needs more than 64 bits" with s
   with_tool(() => {
     write_file("huge.csv", "size,count\n0,4\n4611686018427387904,1\n")
     advice = run_command("huge.csv --min-group 5 --ceiling 0B").stdout
-    expect advice.contains("need a ceiling of 18,446,744,073,709,551,616 bytes.")
+    expect advice.contains(
+      "need a ceiling of 18,446,744,073,709,551,616 bytes (--ceiling 18446744073709551616B)."
+    )
     expect run_command("huge.csv --min-group 5 --ceiling 18446744073709551616B").exit_code == 0
     expect run_command("huge.csv --min-group 5 --ceiling 18446744073709551615B").exit_code == 1
   })

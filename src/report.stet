@@ -1,7 +1,7 @@
 // Puts a comparison into words and tables.
 import unicode
 import ./comparison { Candidate, Comparison }
-import ./limits { Limits, percent_text }
+import ./limits { Ceiling, Limits, percent_text }
 import ./plan { fill_steps, header_bytes }
 import ./rounding { Rounding }
 import ./tally { Tally }
@@ -59,14 +59,15 @@ fn comparison_table(tally: Tally, candidates: [Candidate]) -> Text {
 // Says why no plan is accepted, and what would have to change.
 fn obstacles(comparison: Comparison) -> Text {
   cost = if comparison.lowest_ceiling() is some(bytes) {
-    "Groups of {file_count(comparison.limits.min_group)} need a ceiling of {byte_count(bytes)}."
+    group = file_count(comparison.limits.min_group)
+    "Groups of {group} need a ceiling of {byte_count(bytes)} (--ceiling {Ceiling.bytes(bytes)})."
   } else {
     all_files = file_count(comparison.tally.files)
     "The tally has only {all_files}, which is less than the minimum group."
   }
 
   cover = if comparison.largest_min_group() is some(files) {
-    "This ceiling allows a minimum group of {file_count(files)}."
+    "This ceiling allows a minimum group of {file_count(files)} (--min-group {files})."
   } else {
     "The headers alone are over this ceiling."
   }

@@ -23,7 +23,7 @@ expect_exit 0 "$PROGRAM" in --ceiling 30B --min-group 5
 expect_text out 'least-waste, most-cover'
 
 expect_exit 1 "$PROGRAM" - --ceiling 29B --min-group 5 < in
-expect_text out 'Groups of 5 files need a ceiling of 30 bytes.'
+expect_text out 'Groups of 5 files need a ceiling of 30 bytes (--ceiling 30B).'
 
 expect_exit 2 "$PROGRAM" missing --ceiling 30B --min-group 5
 expect_text err 'no such file or folder'
