@@ -66,7 +66,7 @@ report couldn't be written. If none is accepted, the report says what would have
 option that can be copied, such as `--ceiling 230B`.
 
 ## What's proved
-These hold for every tally and all limits, in any run that doesn't stop on a run-time check.
+These hold for every tally and all limits, in any run that doesn't crash or run out of memory.
 
 - **Padding.** A padded size is never smaller than the original, and padding it again changes
   nothing. A file goes to the lowest step that can hold it.
@@ -86,6 +86,7 @@ These hold for every tally and all limits, in any run that doesn't stop on a run
   the minimum group is the largest, with the other options left as they are.
 - **The exit code.** Once the options and the tally are read, it's 0 if any steps could meet both
   limits and 1 if none could, or 3 if the report couldn't be written. A refused tally gives 2.
+- **Nothing overflows.** In padplan's own code, every total fits and every index is in range.
 
 The proofs start from the rows and options as they were parsed. Apart from the `Accepted:` line,
 they end at the numbers that the report is given, and not at its text. `stet prove --list-claims`
@@ -99,7 +100,9 @@ lists the claims, and their lemmas are in src/proofs/.
   tries one byte less and one file more.
 - Which `digits-N` plans are compared, and which tables are shown.
 - That the bit formula by which the claims define "N leading digits" agrees with written binary.
-- That no total overflows and no index is out of range. Both are also checked at run time, so such a
-  fault would stop the command and not give a wrong plan. The custom plans are compared with an
-  exhaustive search at sizes up to 2^62 and counts up to 2^60, with both kinds of ceiling, and with
-  a plain quadratic search on longer tallies.
+- That the command doesn't crash inside a library, or on its two explicit checks: that a million
+  isn't 0, and that a plan has a step. Either would stop it, and not give a wrong plan.
+
+As a check on the claims themselves, the custom plans are compared with an exhaustive search at
+sizes up to 2^62 and counts up to 2^60, with both kinds of ceiling, and with a plain quadratic
+search on longer tallies.

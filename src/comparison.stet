@@ -56,6 +56,7 @@ spec fn has_most_cover(plan: Plan, tally: Tally, limits: Limits) -> Bool {
 }
 
 fn cheapest_plan(tally: Tally, limits: Limits, group: GroupSize) -> Plan {
+  require group <= tally.files
   claim result.is_exact_for(tally.entries, limits)
   claim result.rounding is :custom(_) and is_cheapest_cover(tally.entries, result.rounding, group)
   claim result.verdict.is_within_ceiling == is_within_reach(tally.entries, limits, group)
@@ -103,9 +104,11 @@ spec fn are_by_digits(candidates: [Candidate], tally: Tally, limits: Limits) -> 
 fn digit_candidates(tally: Tally, limits: Limits) -> List<Candidate> {
   claim are_by_digits(result, tally, limits)
 
+  proof all_digits_are_free(tally)
   var candidates = List<Candidate>()
   loop {
     decreases 63 - candidates.size
+    invariant candidates.size < 63
 
     candidate = Candidate(:digits(candidates.size + 1), tally, limits)
     candidates.push(candidate)

@@ -1,4 +1,6 @@
 // The padplan command. This is the only module that reads or prints anything.
+must only panic explicitly
+
 import cli
 import io
 import system

@@ -14,10 +14,10 @@ part proofs/optimizer, proofs/starts
 import ./limits { GroupSize }
 import ./plan { files_padded_to, gives_cover, group_of, is_cheapest_cover, padding_on }
 import ./rounding { Boundaries, Rounding }
-import ./tally { Entry, FileSize, Tally }
+import ./tally { Entry, FileSize, Tally, max_size }
 
 // The cheapest way to send the tally's first `end` entries.
-data Prefix { end: ProofOnly<Size>, sent: i128, files: Int, last_step: LastStep? }
+data Prefix { end: ProofOnly<Size>, sent: i128, files: Int, last_step: LastStep? } where sent >= 0
 
 // `previous` is the position of the prefix that this step extends.
 data LastStep { size: FileSize, previous: Size }
@@ -93,6 +93,7 @@ fn cheapest_prefixes(tally: Tally, min_group: GroupSize) -> List<Prefix> {
     invariant every prefix in prefixes { prefix.end <= at }
     invariant every start in 0..next_start { files - prefixes[start].files >= min_group }
     invariant files_rise(prefixes) and every prefix in prefixes { prefix.files <= files }
+    invariant every prefix in prefixes { prefix.sent <= max_size * prefix.files }
     invariant starts.are_hull_of(prefixes[..next_start])
     invariant starts.asked == if at == 0 { 0 } else { tally.entries[at - 1].size }
     invariant have_best_starts(min_group, prefixes), are_complete(tally, min_group, prefixes, at)
@@ -133,6 +134,7 @@ pub fn cheapest_boundaries(tally: Tally, min_group: GroupSize) -> Boundaries {
     at = step.previous
   }
 
+  proof steps_rise(tally, min_group, prefixes, prefixes.size - 1)
   rising: Boundaries = boundaries.reversed()
   proof steps_are_cheapest(tally, min_group, prefixes, rising)
   rising

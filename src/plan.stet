@@ -3,10 +3,10 @@ part proofs/plan
 
 import ./limits { Limits }
 import ./rounding { Rounding, padding_again_changes_nothing, padding_keeps_order }
-import ./tally { Entry, FileSize, Tally }
+import ./tally { Entry, FileCount, FileSize, Tally, max_size }
 
 // The files that are padded to one size, and the bytes that are added to them in all.
-pub data Step { size: FileSize, files: Int, padding: i128 }
+pub data Step { size: FileSize, files: FileCount, padding: i128 } where padding >= 0
 
 // A plan keeps only the totals of its steps, since a comparison holds dozens of plans at once.
 pub type Plan {
@@ -118,6 +118,11 @@ pub fn fill_steps(tally: Tally, rounding: Rounding) -> List<Step> {
 
     invariant steps.sum(step => step.files) == tally.entries[..at].sum(done => done.count)
     invariant steps.sum(step => step.padding) == padding_on(tally.entries[..at], rounding)
+    invariant every step in steps {
+      0 < step.files <= tally.entries[..at].sum(done => done.count)
+        and 0 <= step.padding <= max_size * step.files
+    }
+
     invariant (at == 0) == (steps.size == 0)
     invariant if at > 0 {
       steps[steps.size - 1].size == rounding.pad(tally.entries[at - 1].size)
@@ -136,7 +141,9 @@ pub fn fill_steps(tally: Tally, rounding: Rounding) -> List<Step> {
     }
 
     proof padding_again_changes_nothing(rounding, entry.size)
+    prove tally.entries[..at].sum(done => done.count) + entry.count <= tally.files
     size = rounding.pad(entry.size)
+    prove 0 <= (size - entry.size) * entry.count <= max_size * entry.count
     if steps.last()?.size != size { steps.push(Step { size, files: 0, padding: 0 }) }
 
     edit step = steps[steps.size - 1]
@@ -145,6 +152,18 @@ pub fn fill_steps(tally: Tally, rounding: Rounding) -> List<Step> {
   }
 
   steps
+}
+
+fn total_files(steps: [Step]) -> Int {
+  proved require steps.sum(step => step.files) <= Int.max_value()
+
+  steps.sum(step => step.files)
+}
+
+fn total_padding(steps: [Step]) -> i128 {
+  proved require steps.sum(step => step.padding) <= i128.max_value()
+
+  steps.sum(step => step.padding)
 }
 
 pub fn header_bytes(tally: Tally, header: FileSize) -> i128 { i128(header) * tally.files }
@@ -169,10 +188,12 @@ pub fn Plan.new(tally: Tally, take rounding: Rounding, limits: Limits) -> Plan {
     == fill_steps(tally, result.rounding).count(step => step.files < limits.min_group)
 
   steps = fill_steps(tally, rounding)
-  padding = steps.sum(step => step.padding)
+  proof padding_is_bounded(tally.entries, rounding)
+  padding = total_padding(steps)
   overhead = padding + header_bytes(tally, limits.header)
   is_within_ceiling = limits.ceiling.allows(overhead, tally.bytes())
   thin = steps.filter(step => step.is_thin(limits))
+  prove thin.sum(step => step.files) <= steps.sum(step => step.files)
   prove thin.is_empty() == gives_cover(tally.entries, rounding, limits.min_group)
   prove thin.sum(step => step.files)
       == files_without_cover(tally.entries, rounding, limits.min_group) by {
@@ -185,7 +206,7 @@ pub fn Plan.new(tally: Tally, take rounding: Rounding, limits: Limits) -> Plan {
     used_steps: steps.size,
     smallest_group: smallest.files,
     thin_steps: thin.size,
-    exposed_files: thin.sum(step => step.files),
+    exposed_files: total_files(thin),
     padding,
     overhead,
     verdict: verdict_for(is_within_ceiling, not thin.is_empty()),

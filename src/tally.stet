@@ -87,4 +87,17 @@ pub fn Tally.parse(text: Str) -> Tally {
 }
 
 // The size of all the files together, without padding or headers.
-pub fn Tally.bytes(self) -> i128 { @entries.sum(entry => i128(entry.size) * entry.count) }
+pub fn Tally.bytes(self) -> i128 {
+  claim result == @entries.sum(entry => entry.size * entry.count)
+
+  proof bytes_are_bounded(@entries)
+  @entries.sum(entry => i128(entry.size) * entry.count)
+}
+
+proof fn bytes_are_bounded(entries: [Entry]) {
+  claim 0
+    <= entries.sum(entry => entry.size * entry.count)
+    <= max_size * entries.sum(entry => entry.count)
+
+  if entries.size > 0 { bytes_are_bounded(entries[..entries.size - 1]) }
+}

@@ -18,6 +18,12 @@ proof fn groups_of_one_are_free(tally: Tally) {
   prove gives_cover(tally.entries, exact, 1) and padding_on(tally.entries, exact) == 0
 }
 
+proof fn all_digits_are_free(tally: Tally) {
+  claim padding_on(tally.entries, :leading_digits(63)) == 0
+
+  prove every entry in tally.entries { Rounding.leading_digits(63).pad(entry.size) == entry.size }
+}
+
 proof fn custom_plans_miss_nothing(comparison: Comparison) {
   claim if comparison.can_meet_limits() { comparison.least_waste.plan.verdict is :accepted }
   claim if comparison.can_meet_limits() { comparison.most_cover.plan.verdict is :accepted }

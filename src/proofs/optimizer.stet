@@ -72,6 +72,21 @@ spec fn steps_to(prefixes: [Prefix], at: Int) -> [FileSize] {
   }
 }
 
+proof fn steps_rise(tally: Tally, min_group: Int, prefixes: [Prefix], at: Int) {
+  spec steps = steps_to(prefixes, at)
+
+  require are_linked(tally, min_group, prefixes), 0 <= at < prefixes.size
+  decreases at
+
+  claim every i in 1..steps.size { steps[i - 1] < steps[i] }
+
+  if prefixes[at].last_step is some(step) {
+    prove is_linked(tally, min_group, prefixes, at)
+    prove is_linked(tally, min_group, prefixes, step.previous)
+    steps_rise(tally, min_group, prefixes, step.previous)
+  }
+}
+
 spec fn is_run(tally: Tally, rounding: Rounding, start: Int, end: Int, size: Int) -> Bool {
   0 <= start <= end <= tally.entries.size
     and every i in start..end { rounding.pad(tally.entries[i].size) == size }
