@@ -70,7 +70,9 @@ These hold for every tally and all limits, in any run that doesn't crash or run 
 
 - **Padding.** A padded size is never smaller than the original, and padding it again changes
   nothing. A file goes to the lowest step that can hold it.
-- **The tally.** Sorting and merging its rows keeps the number of files of each size.
+- **The tally.** All the text that's read goes to the CSV library, and the plans are made for just
+  the files in the rows that it returns. Those rows are only refused if they have no files, or 2^63
+  or more.
 - **Acceptance.** A plan is accepted exactly when it meets both the ceiling and the minimum group on
   the tally. The `Accepted:` line names just the compared plans that do.
 - **The plans are what their names say.** `digits-N` rounds to N leading digits. `least-waste` gives
@@ -93,7 +95,8 @@ they end at the numbers that the report is given, and not at its text. `stet pro
 lists the claims, and their lemmas are in src/proofs/.
 
 ## What's only tested
-- Reading the tally and the options, and the exit code for a bad option.
+- Parsing the CSV and the options, which of them are refused as malformed, and the exit code for a
+  bad option.
 - That each figure and plan name is printed in its place, and the figures that aren't listed above,
   such as the share. test/large.py recounts printed reports on a million rows, on the largest
   numbers and on 300 small tallies. Another test follows the printed advice on drawn tallies, and

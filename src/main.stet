@@ -33,6 +33,17 @@ const lost_output: u8 = 3
 type BadTally { message: Text }
 
 fn read_tally(path: Path?) -> Tally {
+  // The whole input is parsed, and its tally is neither changed nor refused afterward.
+  claim before io.reader_or_stdin(path: opened) { opened == path }
+  claim before Tally.parse(source) {
+    any io.Reader.read_all(_, _) returned input { source.bytes == input }
+  }
+
+  claim succeeds == (Tally.parse returned _)
+  claim if succeeds {
+    any Tally.parse(_) returned parsed { result == parsed }
+  }
+
   bytes = io.reader_or_stdin(path).read_all() catch e { fail BadTally { message: "{e}" } }
   text = bytes.utf8() else fail BadTally { message: "the tally isn't UTF-8 text" }
   Tally.parse(text) catch e {
@@ -43,6 +54,10 @@ fn read_tally(path: Path?) -> Tally {
 fn main() -> u8 {
   // Input that isn't refused gets a report, on the tally and the limits that were given.
   claim cli.read<Options> failed _ or read_tally called
+  claim before read_tally(path) {
+    any cli.read<Options>(_, _, _, _, _) returned given { path == given.tally.path() }
+  }
+
   claim after read_tally(_) returned _ { io.write_stdout called }
   claim before io.write_stdout(output) {
     any report.render(_, _) returned text { output == text.bytes }

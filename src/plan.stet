@@ -84,6 +84,8 @@ pub spec fn is_within_reach(entries: [Entry], limits: Limits, group: Int) -> Boo
 
 // Returns the steps that have files, smallest first.
 pub fn fill_steps(tally: Tally, rounding: Rounding) -> List<Step> {
+  claim terminates
+  claim never panics
   claim every entry in tally.entries {
     any step in result { step.size == rounding.pad(entry.size) }
   }

@@ -77,6 +77,18 @@ fn refuse_repeated_columns(text: Str) {
 
 // Reads CSV that has the columns size and count. Any others may share a name, and be of any length.
 pub fn Tally.parse(text: Str) -> Tally {
+  claim if succeeds {
+    any csv.decode_with<Entry>(source, _, _, _) returned rows {
+      source == text and every size: FileSize {
+        files_of_size(result.entries, size) == files_of_size(rows, size)
+      }
+    }
+  }
+
+  claim every csv.decode_with<Entry>(_, _, _, _) returned rows {
+    succeeds == (1 <= rows.sum(row => row.count) <= Int.max_value())
+  }
+
   refuse_repeated_columns(text)
   options = csv.Options {
     header_rules: csv.HeaderRules { duplicate_names: :first },
