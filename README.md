@@ -74,7 +74,7 @@ These hold for every tally and all limits, in any run that doesn't crash or run 
   the files in the rows that it returns. Those rows are only refused if they have no files, or 2^63
   or more.
 - **Acceptance.** A plan is accepted exactly when it meets both the ceiling and the minimum group on
-  the tally. The `Accepted:` line names just the compared plans that do.
+  the tally. The `Accepted:` line names just the compared plans that do, and no two share a name.
 - **The plans are what their names say.** `digits-N` rounds to N leading digits. `least-waste` gives
   the minimum group if the tally has that many files, and no steps give it for less padding. No
   steps within the ceiling have a larger smallest group than `most-cover`, or the same one for less
@@ -85,14 +85,15 @@ These hold for every tally and all limits, in any run that doesn't crash or run 
   steps, its smallest group, its thin steps and its files without cover. For a step, they're its
   files and its padding, and the sizes from `From` to `Pad to` are just those that are padded to it.
 - **The advice is exact.** The ceiling that it names is the lowest that gives an accepted plan, and
-  the minimum group is the largest, with the other options left as they are.
+  the minimum group is the largest, with the other options left as they are. The report spells out
+  each as an option, and `--ceiling` reads any such ceiling back as the same number.
 - **The exit code.** Once the options and the tally are read, it's 0 if any steps could meet both
   limits and 1 if none could, or 3 if the report couldn't be written. A refused tally gives 2.
 - **Nothing overflows.** In padplan's own code, every total fits and every index is in range.
 
-The proofs start from the rows and options as they were parsed. Apart from the `Accepted:` line,
-they end at the numbers that the report is given, and not at its text. `stet prove --list-claims`
-lists the claims, and their lemmas are in src/proofs/.
+The proofs start from the rows and options as they were parsed. Apart from the `Accepted:` line and
+the advised options, they end at the numbers that the report is given, and not at its text.
+`stet prove --list-claims` lists the claims, and most of their lemmas are in src/proofs/.
 
 ## What's only tested
 - Parsing the CSV and the options, which of them are refused as malformed, and the exit code for a

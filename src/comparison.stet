@@ -35,6 +35,11 @@ pub Design is Shown, FromText {
   }
 }
 
+// So the report can't accept one plan under another's name.
+pub proof fn a_name_reads_as_its_design(design: Design) {
+  claim Design.read(design.text()) == design
+}
+
 pub data Candidate { design: Design, plan: Plan }
 
 // The candidate's figures are exact, and its rounding is the one that its design's name promises.

@@ -29,6 +29,10 @@ pub Ceiling is Shown, FromText {
   }
 }
 
+pub proof fn any_ceiling_in_bytes_can_be_given(bytes: i128) {
+  claim if bytes >= 0 { Ceiling.read("{bytes.text()}B") == :bytes(bytes) }
+}
+
 // The most whole bytes of overhead that are allowed on files that add up to `original` bytes.
 pub fn Ceiling.allowance(self, original: i128) -> Integer {
   match self {

@@ -1,7 +1,7 @@
 // Puts a comparison into words and tables.
 import unicode
 import ./comparison { Candidate, Comparison }
-import ./limits { Ceiling, Limits, percent_text }
+import ./limits { Limits, percent_text }
 import ./plan { fill_steps, header_bytes }
 import ./rounding { Rounding }
 import ./tally { Tally }
@@ -58,9 +58,14 @@ fn comparison_table(tally: Tally, candidates: [Candidate]) -> Text {
 
 // Says why no plan is accepted, and what would have to change.
 fn obstacles(comparison: Comparison) -> Text {
+  claim if comparison.lowest_ceiling() is some(bytes) { result.contains("(--ceiling {bytes}B)") }
+  claim if comparison.largest_min_group() is some(files) {
+    result.contains("(--min-group {files})")
+  }
+
   cost = if comparison.lowest_ceiling() is some(bytes) {
     group = file_count(comparison.limits.min_group)
-    "Groups of {group} need a ceiling of {byte_count(bytes)} (--ceiling {Ceiling.bytes(bytes)})."
+    "Groups of {group} need a ceiling of {byte_count(bytes)} (--ceiling {bytes}B)."
   } else {
     all_files = file_count(comparison.tally.files)
     "The tally has only {all_files}, which is less than the minimum group."
@@ -80,7 +85,7 @@ fn conclusion(comparison: Comparison) -> Text {
     result
       == "Accepted: {comparison.accepted().map(candidate => candidate.design.text()).join(", ")}\n"
   } else {
-    result.starts_with("No plan is accepted.\n")
+    result == "No plan is accepted.\n{obstacles(comparison)}"
   }
 
   names = comparison.accepted().map(candidate => candidate.design.text())
