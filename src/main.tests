@@ -196,6 +196,8 @@ test "says what's wrong with a tally" with scenarios {
     expect run_command("photo.jpg {options}") == refusal("the tally isn't UTF-8 text")
     expect run_command("gone.csv {options}") == refusal(`"gone.csv": no such file or folder`)
     expect run_command("- {options}", input: "size,count\n") == refusal("the tally has no files")
+    expect run_command("- {options}", input: "size,count\n90,3\n1k,2\n")
+      == refusal("size: must be a whole number, on line 3")
   })
 }
 

@@ -15,6 +15,16 @@ test "leading digits agree with counting upward in written binary" {
   }
 }
 
+test "the claims count leading digits as written binary does, at every length" {
+  highest = each(0..62)
+  for lowest in 0..=highest {
+    for size in [(1 << highest) | (1 << lowest), (2 << highest) - (1 << lowest)] {
+      last_one = size.to_radix(2).find_last('1') else panic("the size isn't 0")
+      for digits in 1..=63 { expect has_digits(size, digits) == (last_one < digits) }
+    }
+  }
+}
+
 test "the largest sizes stay in range" {
   expect keep_leading_digits(max_size, each(1, 62, 63)) == max_size
   expect keep_leading_digits(max_size / 2 + 1, 1) == max_size
