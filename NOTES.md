@@ -3,10 +3,16 @@
 ## Open questions
 - **Do headers count against the ceiling?** Here they do: overhead is padding plus headers, and a
   percentage is of the original bytes alone. That's the strictest reading. The report shows the two
-  apart.
+  apart. If only padding counted, README.md's example would also be accepted with a ceiling of 5%.
 - **Is a header padded with its file?** Here it isn't. It's one cost per file, added after rounding.
+  A messenger that rounds the two together gets other groups and padding from a `digits-N` plan. To
+  plan for that, add the header to each size in the tally, and leave out `--header`.
 - **What happens above the last custom step?** The tally says nothing about such sizes, so they go
   up to the next power of two. No cover is promised for them.
+- **May a file skip a step that could hold it?** Here it may not, since that wouldn't be rounding, so
+  "least waste" is among plans that keep sizes in order. Skipping can be far cheaper. With one file
+  of 1 byte, 100 of 2 bytes and one of 1,000, groups of 2 cost 100,799 bytes here, and 999 if the
+  smallest file could join the largest.
 
 ## Rules that must always hold
 1. A padded size is never smaller than the original.
@@ -24,8 +30,10 @@
   even if they share a name.
 - A step with no files isn't thin, and isn't listed or counted.
 - A ceiling in bytes is 0 to 2^127 - 1, so any that the advice names can be given.
-- A percentage has at most four decimals. A ceiling rounds down to whole bytes, and a printed share
-  rounds up. If every file is empty, the share is printed as `-`.
+- A percentage has at most four decimals, and is at most 922337203685477.5807%. A ceiling rounds down
+  to whole bytes, and a printed share rounds up. If every file is empty, the share is printed as `-`.
+- Numbers are printed with commas, but are given without them, in the options and in the tally.
+- If an option other than `--show` is repeated, the last one counts.
 - The comparison lists `digits-1` upward, and stops at the first that's within the ceiling but thin,
   or that adds no padding. `--show` also takes the later ones, up to `digits-63`.
 - The usual boundary tables are those of the fewest digits within the ceiling, if there are any, and
