@@ -14,7 +14,6 @@ proof fn groups_of_one_are_free(tally: Tally) {
 
   sizes: Boundaries = tally.entries.map(entry => entry.size)
   exact = Rounding.custom(sizes)
-  prove every entry in tally.entries { exact.pad(entry.size) == entry.size }
   prove gives_cover(tally.entries, exact, 1) and padding_on(tally.entries, exact) == 0
 }
 

@@ -80,11 +80,7 @@ proof fn steps_rise(tally: Tally, min_group: Int, prefixes: [Prefix], at: Int) {
 
   claim every i in 1..steps.size { steps[i - 1] < steps[i] }
 
-  if prefixes[at].last_step is some(step) {
-    prove is_linked(tally, min_group, prefixes, at)
-    prove is_linked(tally, min_group, prefixes, step.previous)
-    steps_rise(tally, min_group, prefixes, step.previous)
-  }
+  if prefixes[at].last_step is some(step) { steps_rise(tally, min_group, prefixes, step.previous) }
 }
 
 spec fn is_run(tally: Tally, rounding: Rounding, start: Int, end: Int, size: Int) -> Bool {
@@ -166,7 +162,6 @@ proof fn steps_give_cover(
     start = prefixes[step.previous].end
     a_run_shares_a_group(tally, :custom(boundaries), start, prefixes[at].end, step.size)
     cost_of_a_run(tally, :custom(boundaries), start, prefixes[at].end, step.size)
-    prove files_padded_to(tally.entries, :custom(boundaries), step.size) >= min_group
   }
 }
 
@@ -204,8 +199,6 @@ proof fn a_whole_run_is_a_group(tally: Tally, rounding: Rounding, start: Int, en
   prove every i in end..tally.entries.size { rounding.pad(tally.entries[i].size) > size } by {
     padded_sizes_rise(tally, rounding, end, i)
   }
-
-  prove files_padded_to(tally.entries[..start], rounding, size) == 0
 
   a_run_shares_a_group(tally, rounding, start, end, size)
 }

@@ -4,15 +4,6 @@ proof fn padding_is_bounded(entries: [Entry], rounding: Rounding) {
   claim padding_on(entries, rounding) <= max_size * entries.sum(entry => entry.count)
 
   sum_scaled(entries, max_size, entry => entry.count, entry => max_size * entry.count)
-  prove every entry in entries {
-    (rounding.pad(entry.size) - entry.size) * entry.count <= max_size * entry.count
-  }
-
-  sum_le(
-    entries,
-    entry => (rounding.pad(entry.size) - entry.size) * entry.count,
-    entry => max_size * entry.count,
-  )
 }
 
 // Counting the files without cover step by step gives the same as counting them entry by entry.

@@ -80,8 +80,10 @@ proof fn the_last_is_needless(starts: Starts, prefixes: [Prefix], new: Size) {
   prove every size: FileSize {
     is_as_good(before, last, size) or is_as_good(prefixes[new], last, size)
   } by {
-    // Up to one crossing `before` is as good, and past the other the new start is.
+    // Up to one crossing `before` is as good.
     the_later_wins_past_the_crossing(before, last, size)
+
+    // Past the other, the new start is.
     the_later_wins_past_the_crossing(last, prefixes[new], size)
   }
 }
@@ -98,6 +100,7 @@ proof fn the_first_is_needless(starts: Starts, prefixes: [Prefix]) {
   prove every size: FileSize {
     if size >= starts.asked { is_as_good(prefixes[queue[1]], prefixes[queue[0]], size) }
   } by {
+    // Every size that's still to come is past their crossing.
     the_later_wins_past_the_crossing(prefixes[queue[0]], prefixes[queue[1]], size)
   }
 }
