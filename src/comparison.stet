@@ -82,7 +82,7 @@ fn largest_affordable_group(tally: Tally, limits: Limits) -> GroupSize? {
 
 // Where a custom design can't reach its aim, its plan is the nearest miss, with a verdict to match.
 pub fn Candidate.new(design: Design, tally: Tally, limits: Limits) -> Candidate {
-  claim (result.plan.verdict is :accepted)
+  claim result.plan.verdict.is_accepted()
     == meets_limits(tally.entries, result.plan.rounding, limits)
   claim result.is_right_for(tally, limits) and result.design == design
 
@@ -104,8 +104,8 @@ spec fn are_by_digits(candidates: [Candidate], tally: Tally, limits: Limits) -> 
   }
 }
 
-// Each further digit only splits steps. So this stops at a plan that's cheap enough but thin, or
-// that has no padding left to save.
+// Each further digit only splits steps. So this stops at a plan that's cheap enough but isn't
+// accepted, or that has no padding left to save.
 fn digit_candidates(tally: Tally, limits: Limits) -> List<Candidate> {
   claim are_by_digits(result, tally, limits)
 
@@ -117,7 +117,10 @@ fn digit_candidates(tally: Tally, limits: Limits) -> List<Candidate> {
 
     candidate = Candidate(:digits(candidates.size + 1), tally, limits)
     candidates.push(candidate)
-    if candidate.plan.verdict is :thin or candidate.plan.padding == 0 { return candidates }
+    verdict = candidate.plan.verdict
+    if (verdict.is_within_ceiling and not verdict.is_accepted()) or candidate.plan.padding == 0 {
+      return candidates
+    }
   }
 }
 
@@ -167,7 +170,7 @@ pub fn Comparison.accepted(self) -> List<Candidate> {
   }
 
   proof custom_plans_miss_nothing(self)
-  @all().filter(candidate => candidate.plan.verdict is :accepted)
+  @all().filter(candidate => candidate.plan.verdict.is_accepted())
 }
 
 // The fewest bytes of overhead that give the minimum group. It's none if there are too few files.

@@ -1,17 +1,25 @@
 import random
 import ./exhaustive { Rows, all_outcomes }
 import ./limits { Percent }
-import ./samples { SmallCount, SmallRows, generated_tally, plain_rows, small_tally, tally_of }
+import ./samples {
+  SmallCap, SmallCount, SmallRows, generated_tally, plain_rows, small_tally, tally_of,
+}
 import ./tally { Entry, max_size }
 
 fn verdicts(ceiling: Int, min_group: GroupSize) -> List<Text> {
   comparison = Comparison(small_tally(), Limits { header: 4, ceiling: :bytes(ceiling), min_group })
-  comparison.all().map(candidate => "{candidate.design}: {candidate.plan.verdict.label}")
+  comparison.all().map(candidate => "{candidate.design}: {candidate.plan.verdict.label()}")
 }
 
 test "digits are added until a plan is cheap enough but thin" {
   expect verdicts(1000, 5)
     == ["digits-1: accepted", "digits-2: thin", "least-waste: accepted", "most-cover: accepted"]
+}
+
+test "digits are added until a plan is cheap enough but has too many steps" {
+  limits = Limits { header: 0, ceiling: :bytes(300), min_group: 1, max_steps: 1 }
+  expect digit_candidates(small_tally(), limits).map(found => found.plan.verdict.label())
+    == ["over ceiling, too many steps", "too many steps"]
 }
 
 test "limits that can't both be met give a near miss on each side" {
@@ -45,8 +53,8 @@ fn expect_best_plans(rows: Rows, limits: Limits) {
   affordable = all_outcomes(rows).filter(way => way.padding + headers <= allowance)
 
   is_possible = affordable.any(way => way.smallest_group >= limits.min_group)
-  expect (comparison.least_waste.plan.verdict is :accepted) == is_possible
-  expect (comparison.most_cover.plan.verdict is :accepted) == is_possible
+  expect comparison.least_waste.plan.verdict.is_accepted() == is_possible
+  expect comparison.most_cover.plan.verdict.is_accepted() == is_possible
   expect comparison.accepted().is_empty() != is_possible
 
   if affordable.max_by(way => (way.smallest_group, -way.padding)) is some(best) {
@@ -104,13 +112,14 @@ test "no number of digits that's left out would be accepted and save a byte" (
   rows: SmallRows,
   ceiling: u8,
   min_group: SmallCount,
+  max_steps: SmallCap?,
 ) {
   tally = generated_tally(rows)
-  limits = Limits { header: 0, ceiling: :bytes(ceiling), min_group }
+  limits = Limits { header: 0, ceiling: :bytes(ceiling), min_group, max_steps }
   listed = digit_candidates(tally, limits)
   for digits in listed.size + 1..=8 {
     plan = Plan(tally, :leading_digits(digits), limits)
-    expect plan.verdict is not :accepted or plan.padding == listed.last()?.plan.padding
+    expect not plan.verdict.is_accepted() or plan.padding == listed.last()?.plan.padding
   }
 }
 

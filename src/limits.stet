@@ -3,8 +3,14 @@ import big { Integer }
 import ./tally { FileSize }
 
 pub type GroupSize = Int where 1 <= it
+pub type StepCap = Int where 1 <= it
 
-pub data Limits { header: FileSize, ceiling: Ceiling, min_group: GroupSize }
+pub data Limits {
+  header: FileSize,
+  ceiling: Ceiling,
+  min_group: GroupSize,
+  max_steps: StepCap? = none,
+}
 
 pub type Percent = Decimal(4)
 

@@ -1,7 +1,7 @@
 // Measures a rounding on a tally, and judges it. Every design is judged by this same code.
 part proofs/plan
 
-import ./limits { Limits }
+import ./limits { Limits, StepCap }
 import ./rounding { Rounding, padding_again_changes_nothing, padding_keeps_order }
 import ./tally { Entry, FileCount, FileSize, Tally, max_size }
 
@@ -47,6 +47,20 @@ pub spec fn gives_cover(entries: [Entry], rounding: Rounding, min_group: Int) ->
   every entry in entries { group_of(entries, rounding, entry) >= min_group }
 }
 
+// The number of different sizes that these files have once they're padded.
+pub spec fn steps_used(entries: [Entry], rounding: Rounding) -> Int {
+  claim min(entries.size, 1) <= result <= entries.size
+
+  last = entries.last() else return 0
+  others = entries[..entries.size - 1]
+  is_shared = any other in others { rounding.pad(other.size) == rounding.pad(last.size) }
+  steps_used(others, rounding) + if is_shared { 0 } else { 1 }
+}
+
+pub spec fn fits_cap(entries: [Entry], rounding: Rounding, max_steps: StepCap?) -> Bool {
+  if max_steps is some(cap) { steps_used(entries, rounding) <= cap } else { true }
+}
+
 // No rounding of any kind gives groups of this size for less padding.
 pub spec fn is_cheapest_cover(entries: [Entry], rounding: Rounding, min_group: Int) -> Bool {
   gives_cover(entries, rounding, min_group) and every other: Rounding {
@@ -67,10 +81,12 @@ pub spec fn is_affordable(entries: [Entry], rounding: Rounding, limits: Limits) 
 
 // What the volunteers ask for, in terms of their own files and not of a plan's steps.
 pub spec fn meets_limits(entries: [Entry], rounding: Rounding, limits: Limits) -> Bool {
-  is_affordable(entries, rounding, limits) and gives_cover(entries, rounding, limits.min_group)
+  is_affordable(entries, rounding, limits)
+    and gives_cover(entries, rounding, limits.min_group)
+    and fits_cap(entries, rounding, limits.max_steps)
 }
 
-// Whether any rounding at all meets both limits, even one that no design would choose.
+// Whether any rounding at all meets the limits, even one that no design would choose.
 pub spec fn can_be_met(entries: [Entry], limits: Limits) -> Bool {
   any rounding: Rounding { meets_limits(entries, rounding, limits) }
 }
@@ -104,6 +120,7 @@ pub fn fill_steps(tally: Tally, rounding: Rounding) -> List<Step> {
 
   claim every i in 1..result.size { result[i - 1].size < result[i].size }
   claim every step in result { rounding.pad(step.size) == step.size }
+  claim result.size == steps_used(tally.entries, rounding)
   claim result.sum(step => step.files) == tally.files
   claim result.sum(step => step.padding) == padding_on(tally.entries, rounding)
 
@@ -172,9 +189,11 @@ pub fn header_bytes(tally: Tally, header: FileSize) -> i128 { i128(header) * tal
 
 // The plan's verdict and totals are true of its rounding, on these files and with these limits.
 pub spec fn Plan.is_exact_for(self, entries: [Entry], limits: Limits) -> Bool {
-  (@verdict is :accepted) == meets_limits(entries, @rounding, limits)
+  @verdict.is_accepted() == meets_limits(entries, @rounding, limits)
     and @verdict.is_within_ceiling == is_affordable(entries, @rounding, limits)
-    and (@verdict is :accepted | :over_ceiling) == gives_cover(entries, @rounding, limits.min_group)
+    and @verdict.has_cover == gives_cover(entries, @rounding, limits.min_group)
+    and @verdict.is_within_cap == fits_cap(entries, @rounding, limits.max_steps)
+    and @used_steps == steps_used(entries, @rounding)
     and @overhead == overhead_on(entries, @rounding, limits.header)
     and @padding == padding_on(entries, @rounding)
     and gives_cover(entries, @rounding, @smallest_group)
@@ -194,6 +213,7 @@ pub fn Plan.new(tally: Tally, take rounding: Rounding, limits: Limits) -> Plan {
   padding = total_padding(steps)
   overhead = padding + header_bytes(tally, limits.header)
   is_within_ceiling = limits.ceiling.allows(overhead, tally.bytes())
+  is_within_cap = if limits.max_steps is some(cap) { steps.size <= cap } else { true }
   thin = steps.filter(step => step.is_thin(limits))
   prove thin.sum(step => step.files) <= steps.sum(step => step.files)
   prove thin.is_empty() == gives_cover(tally.entries, rounding, limits.min_group)
@@ -211,23 +231,23 @@ pub fn Plan.new(tally: Tally, take rounding: Rounding, limits: Limits) -> Plan {
     exposed_files: total_files(thin),
     padding,
     overhead,
-    verdict: verdict_for(is_within_ceiling, not thin.is_empty()),
+    verdict: Verdict { is_within_ceiling, has_cover: thin.is_empty(), is_within_cap },
   }
 }
 
 // A thin step has too few files to give them cover.
 pub fn Step.is_thin(self, limits: Limits) -> Bool { @files < limits.min_group }
 
-pub table Verdict | is_within_ceiling: Bool | label: Str {
-  accepted        | true                    | "accepted"
-  over_ceiling    | false                   | "over ceiling"
-  thin            | true                    | "thin"
-  over_and_thin   | false                   | "over ceiling, thin"
-}
+pub data Verdict { is_within_ceiling: Bool, has_cover: Bool, is_within_cap: Bool }
 
-table verdict_for(is_within_ceiling: Bool, has_thin_step: Bool) -> Verdict {
-  true  | false => :accepted
-  false | false => :over_ceiling
-  true  | true  => :thin
-  false | true  => :over_and_thin
+pub fn Verdict.is_accepted(self) -> Bool { @is_within_ceiling and @has_cover and @is_within_cap }
+
+pub fn Verdict.label(self) -> Text {
+  if @is_accepted() { return "accepted" }
+
+  var faults = List<Text>()
+  if not @is_within_ceiling { faults.push("over ceiling") }
+  if not @has_cover { faults.push("thin") }
+  if not @is_within_cap { faults.push("too many steps") }
+  faults.join(", ")
 }

@@ -1,11 +1,11 @@
 import ./limits { GroupSize, Percent }
 import ./samples {
-  SmallCount, SmallRows, SmallSize, files_in, generated_tally, small_tally, tally_of,
+  SmallCap, SmallCount, SmallRows, SmallSize, files_in, generated_tally, small_tally, tally_of,
 }
 import ./tally { max_size }
 
-fn three_steps(ceiling: Int, min_group: GroupSize) -> Plan {
-  limits = Limits { header: 4, ceiling: :bytes(ceiling), min_group }
+fn three_steps(ceiling: Int, min_group: GroupSize, max_steps: StepCap? = none) -> Plan {
+  limits = Limits { header: 4, ceiling: :bytes(ceiling), min_group, max_steps }
   Plan(small_tally(), :custom([50, 100, 130, 250]), limits)
 }
 
@@ -20,10 +20,18 @@ test "measures each step, and leaves out an empty one" {
 }
 
 test "one byte or one file decides the verdict" {
-  expect three_steps(230, 5).verdict == :accepted
-  expect three_steps(229, 5).verdict == :over_ceiling
-  expect three_steps(230, 6).verdict == :thin
-  expect three_steps(229, 6).verdict == :over_and_thin
+  expect three_steps(230, 5).verdict.label() == "accepted"
+  expect three_steps(229, 5).verdict.label() == "over ceiling"
+  expect three_steps(230, 6).verdict.label() == "thin"
+  expect three_steps(229, 6).verdict.label() == "over ceiling, thin"
+}
+
+test "only the steps that have files count against the cap, whose fault comes last" {
+  expect three_steps(230, 5, 3).verdict.label() == "accepted"
+  expect three_steps(230, 5, 2).verdict.label() == "too many steps"
+  expect three_steps(229, 5, 2).verdict.label() == "over ceiling, too many steps"
+  expect three_steps(230, 6, 2).verdict.label() == "thin, too many steps"
+  expect three_steps(229, 6, 2).verdict.label() == "over ceiling, thin, too many steps"
 }
 
 test "agrees with padding one file at a time" (
@@ -31,9 +39,16 @@ test "agrees with padding one file at a time" (
   header: SmallSize,
   percent: u8,
   min_group: SmallCount,
+  max_steps: SmallCap?,
 ) {
   rounding = each(Rounding.leading_digits(1), :leading_digits(3), :custom([0, 10, 45]))
-  limits = Limits { header, ceiling: :percent(Percent.units(Int(percent) * 10_000)), min_group }
+  limits = Limits {
+    header,
+    ceiling: :percent(Percent.units(Int(percent) * 10_000)),
+    min_group,
+    max_steps,
+  }
+
   plan = Plan(generated_tally(rows), rounding, limits)
 
   files = files_in(rows)
@@ -44,13 +59,15 @@ test "agrees with padding one file at a time" (
   expect plan.smallest_group == groups.min()
   expect plan.used_steps == Set.of(sent).size
   expect plan.exposed_files == groups.count(group => group < min_group)
-  expect (plan.verdict == :accepted)
-    == (overhead * 100 <= files.sum() * percent and groups.all(group => group >= min_group))
+  expect plan.verdict.is_accepted()
+    == (overhead * 100 <= files.sum() * percent
+      and groups.all(group => group >= min_group)
+      and Set.of(sent).size <= (max_steps else sent.size))
 }
 
 test "the largest overhead is exact" {
   most = Int.max_value()
   limits = Limits { header: max_size, ceiling: :percent(100), min_group: most }
   plan = Plan(tally_of([(0, most)]), :custom([max_size]), limits)
-  expect plan.overhead == i128(max_size) * most * 2 and plan.verdict == :over_ceiling
+  expect plan.overhead == i128(max_size) * most * 2 and plan.verdict.label() == "over ceiling"
 }

@@ -49,7 +49,7 @@ fn comparison_table(tally: Tally, candidates: [Candidate]) -> Text {
       number(plan.thin_steps),
       number(plan.overhead),
       percent_text(plan.overhead, original) else "-",
-      plan.verdict.label,
+      plan.verdict.label(),
     ])
   }
 
@@ -118,7 +118,7 @@ fn boundary_table(tally: Tally, limits: Limits, candidate: Candidate) -> Text {
     rows.push(row)
   }
 
-  var text = "{candidate.design} ({plan.verdict.label}): {byte_count(plan.padding)} of padding"
+  var text = "{candidate.design} ({plan.verdict.label()}): {byte_count(plan.padding)} of padding"
   if plan.thin_steps > 0 { text += ", {file_count(plan.exposed_files)} without cover" }
   text += "\n{unicode.format_table(rows, [:right, :right, :right, :right])}"
   text + "{rule_for_other_sizes(plan.rounding)}\n"

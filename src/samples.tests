@@ -14,6 +14,7 @@ pub fn small_tally() -> Tally {
 // The numbers are small so that generated sizes repeat, share steps and tie.
 pub type SmallSize = Int where 0 <= it <= 70
 pub type SmallCount = Int where 1 <= it <= 12
+pub type SmallCap = Int where 1 <= it <= 6
 pub type SmallRows = List<(SmallSize, SmallCount)> where 1 <= it.size <= 9
 
 pub fn generated_tally(rows: SmallRows) -> Tally {

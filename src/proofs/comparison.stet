@@ -24,8 +24,8 @@ proof fn all_digits_are_free(tally: Tally) {
 }
 
 proof fn custom_plans_miss_nothing(comparison: Comparison) {
-  claim if comparison.can_meet_limits() { comparison.least_waste.plan.verdict is :accepted }
-  claim if comparison.can_meet_limits() { comparison.most_cover.plan.verdict is :accepted }
+  claim if comparison.can_meet_limits() { comparison.least_waste.plan.verdict.is_accepted() }
+  claim if comparison.can_meet_limits() { comparison.most_cover.plan.verdict.is_accepted() }
 
   no_group_exceeds_the_tally(comparison.tally)
   groups_of_one_are_free(comparison.tally)
