@@ -47,7 +47,7 @@ pub spec fn Candidate.is_right_for(self, tally: Tally, limits: Limits) -> Bool {
   @plan.is_exact_for(tally.entries, limits) and match @design {
     :digits(digits) => @plan.rounding == :leading_digits(digits)
     :least_waste => @plan.rounding is :custom(_)
-      and is_cheapest_cover(tally.entries, @plan.rounding, min(limits.min_group, tally.files))
+      and is_cheapest_cover(tally.entries, @plan.rounding, min(limits.min_group, tally.files), none)
     :most_cover => @plan.rounding is :custom(_) and has_most_cover(@plan, tally, limits)
   }
 }
@@ -56,14 +56,15 @@ pub spec fn Candidate.is_right_for(self, tally: Tally, limits: Limits) -> Bool {
 // the ceiling if it has no padding to save.
 spec fn has_most_cover(plan: Plan, tally: Tally, limits: Limits) -> Bool {
   not is_within_reach(tally.entries, limits, plan.smallest_group + 1)
-    and is_cheapest_cover(tally.entries, plan.rounding, plan.smallest_group)
+    and is_cheapest_cover(tally.entries, plan.rounding, plan.smallest_group, none)
     and (plan.verdict.is_within_ceiling or plan.padding == 0)
 }
 
 fn cheapest_plan(tally: Tally, limits: Limits, group: GroupSize) -> Plan {
   require group <= tally.files
   claim result.is_exact_for(tally.entries, limits)
-  claim result.rounding is :custom(_) and is_cheapest_cover(tally.entries, result.rounding, group)
+  claim result.rounding is :custom(_)
+    and is_cheapest_cover(tally.entries, result.rounding, group, none)
   claim result.verdict.is_within_ceiling == is_within_reach(tally.entries, limits, group)
 
   Plan(tally, :custom(optimizer.cheapest_boundaries(tally, group)), limits)

@@ -4,7 +4,8 @@
 // Each row is a size and a count.
 pub type Rows = List<(Int, Int)>
 
-pub data Outcome { padding: i128, smallest_group: Int }
+// `steps` are those that have files, smallest first.
+pub data Outcome { steps: List<Int>, padding: i128, smallest_group: Int }
 
 pub fn outcome_of(rows: Rows, steps: [Int]) -> Outcome {
   var groups = Map<Int, Int>(), padding: i128 = 0
@@ -14,7 +15,11 @@ pub fn outcome_of(rows: Rows, steps: [Int]) -> Outcome {
     padding += i128(padded - size) * count
   }
 
-  Outcome { padding, smallest_group: groups.values().min() else panic("no files") }
+  Outcome {
+    steps: groups.keys().sorted(),
+    padding,
+    smallest_group: groups.values().min() else panic("no files"),
+  }
 }
 
 // A step that isn't a file's size could be lowered to one, so only those are tried.

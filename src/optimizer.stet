@@ -9,15 +9,26 @@
 // the step's size, and a later start's line rises more slowly. So a start that has been overtaken
 // never wins again, and a queue of those that remain makes the search linear (the convex hull
 // trick).
+//
+// To meet a cap on the steps, the search charges a price in bytes for each step (Lagrangian
+// relaxation). The steps that it then finds are the cheapest of their number, and a higher price
+// gives fewer. Finding the price takes a few searches, however high the cap is.
 part proofs/optimizer, proofs/starts
 
-import ./limits { GroupSize }
+import ./limits { GroupSize, StepCap }
 import ./plan { files_padded_to, gives_cover, group_of, is_cheapest_cover, padding_on }
 import ./rounding { Boundaries, Rounding }
 import ./tally { Entry, FileSize, Tally, max_size }
 
-// The cheapest way to send the tally's first `end` entries.
-data Prefix { end: ProofOnly<Size>, sent: i128, files: Int, last_step: LastStep? } where sent >= 0
+// This is more than any tally's padded files add up to, so a second step is never worth it.
+const top_price: i128 = 1 << 125
+
+type Price = i128 where 0 <= it <= top_price
+
+// The cheapest way to send the tally's first `end` entries. Its cost is the bytes that are sent,
+// plus the price of its steps.
+data Prefix { end: ProofOnly<Size>, cost: i128, files: Int, steps: Size, last_step: LastStep? }
+  where cost >= 0
 
 // `previous` is the position of the prefix that this step extends.
 data LastStep { size: FileSize, previous: Size }
@@ -27,7 +38,7 @@ fn break_even(earlier: Prefix, later: Prefix) -> i128 {
   proved require earlier.files < later.files
   claim result == crossing(earlier, later)
 
-  (later.sent - earlier.sent).floor_div(later.files - earlier.files)
+  (later.cost - earlier.cost).floor_div(later.files - earlier.files)
 }
 
 // The positions of the prefixes that could still be the best start for a step. Each overtakes the
@@ -77,14 +88,16 @@ fn Starts.best_for(edit self, prefixes: [Prefix], size: FileSize) -> Size? {
 }
 
 // Returns the empty prefix, and then each one that has at least `min_group` files.
-fn cheapest_prefixes(tally: Tally, min_group: GroupSize) -> List<Prefix> {
+fn cheapest_prefixes(tally: Tally, min_group: GroupSize, price: Price) -> List<Prefix> {
   claim are_linked(tally, min_group, result)
     and files_rise(result)
     and have_best_starts(min_group, result)
   claim result.size > 0 and are_complete(tally, min_group, result, tally.entries.size)
   claim if min_group <= tally.files { result[result.size - 1].end == tally.entries.size }
 
-  var prefixes: List<Prefix> = [Prefix { end: proof_only(0), sent: 0, files: 0, last_step: none }]
+  var prefixes: List<Prefix> = [
+    Prefix { end: proof_only(0), cost: 0, files: 0, steps: 0, last_step: none },
+  ]
   var starts = Starts {}, next_start = 0, files = 0
   for at, entry in tally.entries {
     invariant files == files_before(tally, at)
@@ -93,7 +106,7 @@ fn cheapest_prefixes(tally: Tally, min_group: GroupSize) -> List<Prefix> {
     invariant every prefix in prefixes { prefix.end <= at }
     invariant every start in 0..next_start { files - prefixes[start].files >= min_group }
     invariant files_rise(prefixes) and every prefix in prefixes { prefix.files <= files }
-    invariant every prefix in prefixes { prefix.sent <= max_size * prefix.files }
+    invariant every prefix in prefixes { prefix.cost <= max_size * prefix.files + price }
     invariant starts.are_hull_of(prefixes[..next_start])
     invariant starts.asked == if at == 0 { 0 } else { tally.entries[at - 1].size }
     invariant have_best_starts(min_group, prefixes), are_complete(tally, min_group, prefixes, at)
@@ -111,31 +124,75 @@ fn cheapest_prefixes(tally: Tally, min_group: GroupSize) -> List<Prefix> {
 
     previous = starts.best_for(prefixes[..next_start], entry.size) else continue
     start = prefixes[previous]
-    sent = start.sent + i128(files - start.files) * entry.size
+    cost = start.cost + i128(files - start.files) * entry.size + price
     last_step = LastStep { size: entry.size, previous }
-    prefixes.push(Prefix { end: proof_only(at + 1), sent, files, last_step })
+    prefixes.push(Prefix {
+      end: proof_only(at + 1),
+      cost,
+      files,
+      steps: start.steps + 1,
+      last_step,
+    })
   }
 
   prefixes
 }
 
-// The steps that add the least padding, of all that put at least `min_group` files in each.
-pub fn cheapest_boundaries(tally: Tally, min_group: GroupSize) -> Boundaries {
-  require min_group <= tally.files
-  claim is_cheapest_cover(tally.entries, :custom(result), min_group)
+// What the search finds at one price for a step.
+data Search { price: Price, prefixes: List<Prefix> } where prefixes.size > 0
 
-  prefixes = cheapest_prefixes(tally, min_group)
-  var boundaries = List<FileSize>(), at = prefixes.size - 1
-  while prefixes[at].last_step is some(step) {
-    invariant steps_to(prefixes, at) + boundaries.reversed()
-      == steps_to(prefixes, prefixes.size - 1)
+fn Search.new(tally: Tally, min_group: GroupSize, price: Price) -> Search {
+  Search { price, prefixes: cheapest_prefixes(tally, min_group, price) }
+}
 
+fn Search.steps(self) -> Size { @prefixes[@prefixes.size - 1].steps }
+
+fn Search.sent(self) -> i128 { @prefixes[@prefixes.size - 1].cost - @price * @steps() }
+
+// The price at which both searches' steps would cost the same, or the nearest that's still to be
+// tried. Any price between theirs would be right, but bisecting could take 125 searches.
+fn price_between(cheap: Search, dear: Search) -> Price {
+  break_even_price = (dear.sent() - cheap.sent()).floor_div(cheap.steps() - dear.steps())
+  break_even_price.clamp(cheap.price + 1, dear.price - 1)
+}
+
+// Reads back exactly `count` steps, which is between the numbers that the two searches found. If
+// their prices are one byte apart, the cheaper one's steps are also as good as any at the dearer
+// price. So this follows `dear`, whose steps start earliest, until `cheap` has just enough left.
+fn read_back(cheap: Search, dear: Search, count: Size) -> Boundaries {
+  var boundaries = List<FileSize>(), at = dear.prefixes.size - 1
+  loop {
+    has_too_many = cheap.prefixes[at].steps > count - boundaries.size
+    prefix = if has_too_many { dear.prefixes[at] } else { cheap.prefixes[at] }
+    step = prefix.last_step else break
     boundaries.push(step.size)
     at = step.previous
   }
 
-  proof steps_rise(tally, min_group, prefixes, prefixes.size - 1)
-  rising: Boundaries = boundaries.reversed()
-  proof steps_are_cheapest(tally, min_group, prefixes, rising)
-  rising
+  boundaries.reversed()
+}
+
+// The steps that add the least padding, of all that put at least `min_group` files in each and are
+// within the cap. Among equally cheap steps the last starts as early as it can, and so on backward.
+pub fn cheapest_boundaries(
+  tally: Tally,
+  min_group: GroupSize,
+  max_steps: StepCap? = none,
+) -> Boundaries {
+  require min_group <= tally.files
+  claim is_cheapest_cover(tally.entries, :custom(result), min_group, max_steps)
+
+  var cheap = Search(tally, min_group, 0)
+  cap = max_steps else cheap.steps()
+  if cheap.steps() <= cap { return read_back(cheap, cheap, cheap.steps()) }
+
+  var dear = Search(tally, min_group, top_price)
+  while dear.steps() < cap {
+    if dear.price == cheap.price + 1 { return read_back(cheap, dear, cap) }
+
+    search = Search(tally, min_group, price_between(cheap, dear))
+    if search.steps() > cap { cheap = search } else { dear = search }
+  }
+
+  read_back(dear, dear, cap)
 }

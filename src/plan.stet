@@ -61,13 +61,20 @@ pub spec fn fits_cap(entries: [Entry], rounding: Rounding, max_steps: StepCap?) 
   if max_steps is some(cap) { steps_used(entries, rounding) <= cap } else { true }
 }
 
-// No rounding of any kind gives groups of this size for less padding.
-pub spec fn is_cheapest_cover(entries: [Entry], rounding: Rounding, min_group: Int) -> Bool {
-  gives_cover(entries, rounding, min_group) and every other: Rounding {
-    if gives_cover(entries, other, min_group) {
-      padding_on(entries, rounding) <= padding_on(entries, other)
+// No rounding of any kind that's within the cap gives groups of this size for less padding.
+pub spec fn is_cheapest_cover(
+  entries: [Entry],
+  rounding: Rounding,
+  min_group: Int,
+  max_steps: StepCap?,
+) -> Bool {
+  gives_cover(entries, rounding, min_group)
+    and fits_cap(entries, rounding, max_steps)
+    and every other: Rounding {
+      if gives_cover(entries, other, min_group) and fits_cap(entries, other, max_steps) {
+        padding_on(entries, rounding) <= padding_on(entries, other)
+      }
     }
-  }
 }
 
 pub spec fn files_without_cover(entries: [Entry], rounding: Rounding, min_group: Int) -> Int {

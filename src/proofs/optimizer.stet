@@ -15,7 +15,7 @@ spec fn sent_before(tally: Tally, rounding: Rounding, end: Int) -> Int {
 
 // The bytes that are sent if one step of this size extends `start` to this many files in all.
 spec fn sent_from(start: Prefix, files: Int, size: Int) -> Int {
-  start.sent + (files - start.files) * size
+  start.cost + (files - start.files) * size
 }
 
 // The prefix is the empty one, or extends an earlier one by a step that has enough files.
@@ -27,14 +27,14 @@ spec fn is_linked(tally: Tally, min_group: Int, prefixes: [Prefix], at: Int) -> 
     return false
   }
 
-  step = prefix.last_step else return prefix.end == 0 and prefix.sent == 0
+  step = prefix.last_step else return prefix.end == 0 and prefix.cost == 0
   if step.previous >= at { return false }
 
   start = prefixes[step.previous]
   start.end < prefix.end
     and step.size == tally.entries[prefix.end - 1].size
     and prefix.files - start.files >= min_group
-    and prefix.sent == sent_from(start, prefix.files, step.size)
+    and prefix.cost == sent_from(start, prefix.files, step.size)
 }
 
 spec fn are_linked(tally: Tally, min_group: Int, prefixes: [Prefix]) -> Bool {
@@ -46,7 +46,7 @@ spec fn have_best_starts(min_group: Int, prefixes: [Prefix]) -> Bool {
   every prefix in prefixes {
     every other in prefixes {
       if prefix.last_step is some(step) and prefix.files - other.files >= min_group {
-        prefix.sent <= sent_from(other, prefix.files, step.size)
+        prefix.cost <= sent_from(other, prefix.files, step.size)
       }
     }
   }
@@ -153,7 +153,7 @@ proof fn steps_give_cover(
     group_of(tally.entries, :custom(boundaries), tally.entries[i]) >= min_group
   }
 
-  claim prefixes[at].sent == sent_before(tally, :custom(boundaries), prefixes[at].end)
+  claim prefixes[at].cost == sent_before(tally, :custom(boundaries), prefixes[at].end)
 
   if prefixes[at].last_step is some(step) {
     prove is_linked(tally, min_group, prefixes, step.previous)
@@ -216,7 +216,7 @@ proof fn no_rounding_beats_the_prefixes(
   require gives_cover(tally.entries, other, min_group), is_between_steps(tally, other, end)
   decreases end
   claim any prefix in prefixes {
-    prefix.end == end and prefix.sent <= sent_before(tally, other, end)
+    prefix.end == end and prefix.cost <= sent_before(tally, other, end)
   }
 
   if end > 0 {
@@ -228,11 +228,11 @@ proof fn no_rounding_beats_the_prefixes(
     prove group_of(tally.entries, other, tally.entries[end - 1]) >= min_group
     if prefixes.find_where(prefix => prefix.end == end) is some(at)
         and prefixes.find_where(
-          prefix => prefix.end == start and prefix.sent <= sent_before(tally, other, start)
+          prefix => prefix.end == start and prefix.cost <= sent_before(tally, other, start)
         ) is some(previous) {
       prove is_linked(tally, min_group, prefixes, at)
       prove is_linked(tally, min_group, prefixes, previous)
-      prove prefixes[at].sent <= sent_from(prefixes[previous], prefixes[at].files, size)
+      prove prefixes[at].cost <= sent_from(prefixes[previous], prefixes[at].files, size)
     }
   }
 }
@@ -249,7 +249,7 @@ proof fn steps_are_cheapest(
     prefixes.size > 0,
     prefixes[prefixes.size - 1].end == tally.entries.size
   require boundaries == steps_to(prefixes, prefixes.size - 1)
-  claim is_cheapest_cover(tally.entries, :custom(boundaries), min_group)
+  claim is_cheapest_cover(tally.entries, :custom(boundaries), min_group, none)
 
   steps_give_cover(tally, min_group, prefixes, prefixes.size - 1, boundaries)
   prove every other: Rounding {

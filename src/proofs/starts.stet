@@ -5,7 +5,7 @@ part of optimizer
 spec fn line_at(start: Prefix, size: Int) -> Int {
   opaque
 
-  start.sent - start.files * size
+  start.cost - start.files * size
 }
 
 // Whether a step of this size is as cheap from one start as from the other, wherever it ends.
@@ -17,7 +17,7 @@ spec fn crossing(earlier: Prefix, later: Prefix) -> Int {
   opaque
 
   if earlier.files >= later.files { return 0 }
-  extra_bytes: Int = later.sent - earlier.sent
+  extra_bytes: Int = later.cost - earlier.cost
   extra_bytes.floor_div(later.files - earlier.files)
 }
 
