@@ -1,15 +1,16 @@
 // Chooses the designs to compare, and makes a plan for each.
 part proofs/comparison
 
-import ./limits { GroupSize, Limits }
+import ./limits { GroupSize, Limits, StepCap }
 import ./optimizer
 import ./plan {
-  Plan, can_be_met, gives_cover, is_affordable, is_cheapest_cover, is_within_reach, meets_limits,
-  padding_on,
+  Plan, can_be_met, gives_cover, header_bytes, is_affordable, is_cheapest_cover, is_within_reach,
+  meets_limits, padding_on,
 }
 import ./rounding { Boundaries, Digits, Rounding }
 import ./tally { Tally }
 
+// Both custom designs are within the cap.
 pub type Design =
   | digits(Digits)
   | least_waste  // The cheapest custom steps that give the minimum group.
@@ -47,30 +48,38 @@ pub spec fn Candidate.is_right_for(self, tally: Tally, limits: Limits) -> Bool {
   @plan.is_exact_for(tally.entries, limits) and match @design {
     :digits(digits) => @plan.rounding == :leading_digits(digits)
     :least_waste => @plan.rounding is :custom(_)
-      and is_cheapest_cover(tally.entries, @plan.rounding, min(limits.min_group, tally.files), none)
+      and is_cheapest_cover(
+        tally.entries,
+        @plan.rounding,
+        min(limits.min_group, tally.files),
+        limits.max_steps,
+      )
     :most_cover => @plan.rounding is :custom(_) and has_most_cover(@plan, tally, limits)
   }
 }
 
 // Larger groups are over the ceiling, and these can't be had for less. The plan itself is only over
-// the ceiling if it has no padding to save.
+// the ceiling if it has no padding to save within the cap.
 spec fn has_most_cover(plan: Plan, tally: Tally, limits: Limits) -> Bool {
   not is_within_reach(tally.entries, limits, plan.smallest_group + 1)
-    and is_cheapest_cover(tally.entries, plan.rounding, plan.smallest_group, none)
-    and (plan.verdict.is_within_ceiling or plan.padding == 0)
+    and is_cheapest_cover(tally.entries, plan.rounding, plan.smallest_group, limits.max_steps)
+    and (plan.verdict.is_within_ceiling
+      or is_cheapest_cover(tally.entries, plan.rounding, 1, limits.max_steps))
+    and (plan.verdict.is_within_ceiling or limits.max_steps is not none or plan.padding == 0)
 }
 
 fn cheapest_plan(tally: Tally, limits: Limits, group: GroupSize) -> Plan {
   require group <= tally.files
   claim result.is_exact_for(tally.entries, limits)
   claim result.rounding is :custom(_)
-    and is_cheapest_cover(tally.entries, result.rounding, group, none)
+    and is_cheapest_cover(tally.entries, result.rounding, group, limits.max_steps)
   claim result.verdict.is_within_ceiling == is_within_reach(tally.entries, limits, group)
 
-  Plan(tally, :custom(optimizer.cheapest_boundaries(tally, group)), limits)
+  Plan(tally, :custom(optimizer.cheapest_boundaries(tally, group, limits.max_steps)), limits)
 }
 
-// Larger groups never cost less, so this can bisect. It's none if the headers alone cost too much.
+// Larger groups never cost less, so this can bisect. It's none if every plan within the cap is
+// over the ceiling.
 fn largest_affordable_group(tally: Tally, limits: Limits) -> GroupSize? {
   claim if result is some(group) { is_within_reach(tally.entries, limits, group) }
   claim not is_within_reach(tally.entries, limits, (result else 0) + 1)
@@ -186,10 +195,18 @@ pub fn Comparison.lowest_ceiling(self) -> i128? {
   if @tally.files < @limits.min_group { none } else { @least_waste.plan.overhead }
 }
 
-// The largest minimum group that the ceiling allows. It's none if the headers alone are over it.
-pub fn Comparison.largest_min_group(self) -> GroupSize? {
+pub fn Comparison.are_headers_affordable(self) -> Bool {
   spec original = @tally.entries.sum(entry => entry.size * entry.count)
-  claim (result is not none) == @limits.ceiling.is_met(@limits.header * @tally.files, original)
+  claim result == @limits.ceiling.is_met(@limits.header * @tally.files, original)
+
+  @limits.ceiling.allows(header_bytes(@tally, @limits.header), @tally.bytes())
+}
+
+// The largest minimum group that the ceiling allows. It's none if the headers alone are over it, or
+// if the cap leaves too much padding.
+pub fn Comparison.largest_min_group(self) -> GroupSize? {
+  claim if result is not none { @are_headers_affordable() }
+  claim if result is none and @limits.max_steps is none { not @are_headers_affordable() }
   claim every min_group: GroupSize {
     can_be_met(@tally.entries, Limits { ..@limits, min_group })
       == (result is some(largest) and min_group <= largest)

@@ -50,7 +50,8 @@ fn expect_best_plans(rows: Rows, limits: Limits) {
   }
 
   headers = rows.sum(row => i128(limits.header) * row.1)
-  affordable = all_outcomes(rows).filter(way => way.padding + headers <= allowance)
+  within_cap = all_outcomes(rows).filter(way => way.steps.size <= (limits.max_steps else rows.size))
+  affordable = within_cap.filter(way => way.padding + headers <= allowance)
 
   is_possible = affordable.any(way => way.smallest_group >= limits.min_group)
   expect comparison.least_waste.plan.verdict.is_accepted() == is_possible
@@ -60,9 +61,11 @@ fn expect_best_plans(rows: Rows, limits: Limits) {
   if affordable.max_by(way => (way.smallest_group, -way.padding)) is some(best) {
     expect comparison.most_cover.plan.smallest_group == best.smallest_group
     expect comparison.most_cover.plan.padding == best.padding
+  } else {
+    expect comparison.most_cover.plan.padding == within_cap.map(way => way.padding).min()
   }
 
-  covering = all_outcomes(rows).filter(way => way.smallest_group >= limits.min_group)
+  covering = within_cap.filter(way => way.smallest_group >= limits.min_group)
   if covering.min_by(way => way.padding) is some(best) {
     expect comparison.least_waste.plan.padding == best.padding
   }
@@ -73,9 +76,11 @@ test "the custom plans are the best that there are" (
   header: Bool,
   ceiling: u8,
   min_group: SmallCount,
+  cap: SmallCap,
 ) {
   limits = Limits { header: Int(header), ceiling: :bytes(ceiling), min_group }
   expect_best_plans(plain_rows(rows), limits)
+  expect_best_plans(plain_rows(rows), Limits { ..limits, max_steps: cap })
 }
 
 // Numbers of every length up to `bits` are equally likely, and so is every distance from the top.
@@ -99,12 +104,13 @@ test "the custom plans are the best at any size and count, with either kind of c
   min_group = target.smallest_group + rng.below(2)
   overhead = target.padding + rows.sum(row => i128(header) * row.1)
   bytes = max(overhead - rng.below(2), 0)
-  expect_best_plans(rows, Limits { header, ceiling: :bytes(bytes), min_group })
+  max_steps: StepCap? = each(none, max(target.steps.size - rng.below(2), 1))
+  expect_best_plans(rows, Limits { header, ceiling: :bytes(bytes), min_group, max_steps })
 
   original = rows.sum(row => i128(row.0) * row.1)
   if overhead.mul_div(1_000_000, original, :floor) is some(share) and share < Int.max_value() {
     percent = Percent.units(Int(share) + rng.below(2))
-    expect_best_plans(rows, Limits { header, ceiling: :percent(percent), min_group })
+    expect_best_plans(rows, Limits { header, ceiling: :percent(percent), min_group, max_steps })
   }
 }
 

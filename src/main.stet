@@ -5,7 +5,7 @@ import cli
 import io
 import system
 import ./comparison { Candidate, Comparison, Design }
-import ./limits { Ceiling, GroupSize, Limits }
+import ./limits { Ceiling, GroupSize, Limits, StepCap }
 import ./report
 import ./tally { FileSize, Problem, Tally }
 
@@ -14,6 +14,7 @@ data Options {
   tally: cli.FileOrDash,  // CSV with the columns size and count, or - for standard input
   ceiling: Ceiling,       // the most padding and headers, as in 12.5% or 4096B
   min_group: GroupSize,   // the fewest files that give each other cover
+  max_steps: StepCap?,    // the most steps that a plan may have
   header: FileSize = 0,   // the bytes that are sent with each padded file
   show: List<Design>,     // whose boundary table to print: digits-N, least-waste or most-cover
 }
@@ -22,6 +23,7 @@ Options is cli.Cli {
   tally as "TALLY",
   ceiling as "--ceiling LIMIT",
   min_group as "--min-group FILES",
+  max_steps as "--max-steps N",
   header as "--header BYTES",
   show as "--show PLAN"
 }
@@ -66,8 +68,12 @@ fn main() -> u8 {
   claim before report.render(compared, _) {
     (any read_tally(_) returned files { compared.tally == files })
       and any cli.read<Options>(_, _, _, _, _) returned given {
-        compared.limits
-          == Limits { header: given.header, ceiling: given.ceiling, min_group: given.min_group }
+        compared.limits == Limits {
+          header: given.header,
+          ceiling: given.ceiling,
+          min_group: given.min_group,
+          max_steps: given.max_steps,
+        }
       }
   }
 
@@ -85,7 +91,13 @@ fn main() -> u8 {
     return io.report(bad_input, "padplan: {system.unquoted_line(e.message)}")
   }
 
-  limits = Limits { header: options.header, ceiling: options.ceiling, min_group: options.min_group }
+  limits = Limits {
+    header: options.header,
+    ceiling: options.ceiling,
+    min_group: options.min_group,
+    max_steps: options.max_steps,
+  }
+
   comparison = Comparison(tally, limits)
   shown = if options.show.is_empty() {
     comparison.contenders()

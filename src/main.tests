@@ -87,6 +87,63 @@ test "--show chooses the tables, even of a plan that isn't compared" with scenar
   })
 }
 
+test "--max-steps caps the custom plans, and judges the others" with scenarios {
+  capped = """
+    digits-2 (thin, too many steps): 298 bytes of padding, 1 file without cover
+    From  Pad to  Files  Padding
+      65      96      3       18
+      97     128      6       88
+     129     192      1       62  thin
+     193     256      5      130
+    Other sizes also round up to 2 leading binary digits.
+
+    least-waste (accepted): 170 bytes of padding
+    From  Pad to  Files  Padding
+       0     100      5       30
+     101     130      5       40
+     131     250      5      100
+    Larger sizes round up to a power of two.
+
+    most-cover (accepted): 350 bytes of padding
+    From  Pad to  Files  Padding
+       0     120      9      130
+     121     250      6      220
+    Larger sizes round up to a power of two.
+
+    Tally:          15 files, 2,230 bytes
+    Headers:        4 bytes each, 60 in all
+    Ceiling:        446 bytes (20%) of padding and headers
+    Minimum group:  3 files
+    Most steps:     3
+
+    Plan         Steps  Smallest  Thin  Overhead     Share  Verdict
+    digits-1         2         6     0       518  23.2287%  over ceiling
+    digits-2         4         1     1       358  16.0539%  thin, too many steps
+    least-waste      3         5     0       230  10.3140%  accepted
+    most-cover       2         6     0       410  18.3857%  accepted
+
+    Accepted: least-waste, most-cover
+
+    """
+
+  with_tool(() => {
+    expect run_command("sizes.csv {options} --max-steps 3") == CommandResult { stdout: capped }
+  })
+}
+
+test "a cap is 1 to 2^63 - 1, and one that isn't reached only adds its line" with scenarios {
+  lines = summary.replace("3 files\n", "3 files\nMost steps:     9,223,372,036,854,775,807\n")
+  with_tool(() => {
+    expect run_command("sizes.csv {options} --max-steps 9223372036854775807")
+      == CommandResult { stdout: "{tables}\n{lines}" }
+    expect run_command("sizes.csv {options} --max-steps 0")
+      == refusal("--max-steps must be at least 1 (see --help)")
+    for cap in ["9223372036854775808", "-1", "1,000", "2.5"] {
+      expect run_command("sizes.csv {options} --max-steps={cap}").exit_code == 2
+    }
+  })
+}
+
 fn expect_rejection(arguments: Str, cost: Str, cover: Str) {
   run = run_command("sizes.csv --header 4 {arguments}")
   expect run.exit_code == 1
@@ -105,6 +162,26 @@ test "says what would have to change if no plan is accepted" with scenarios {
     expect_rejection(
       "--ceiling 59B --min-group 16",
       "The tally has only 15 files, which is less than the minimum group.",
+      "The headers alone are over this ceiling.",
+    )
+  })
+}
+
+test "the advised ceiling and group are for the cap that was given" with scenarios {
+  with_tool(() => {
+    expect_rejection(
+      "--ceiling 400B --min-group 6 --max-steps 2",
+      "Groups of 6 files need a ceiling of 410 bytes (--ceiling 410B).",
+      "This ceiling allows a minimum group of 5 files (--min-group 5).",
+    )
+    expect_rejection(
+      "--ceiling 60B --min-group 1 --max-steps 1",
+      "Groups of 1 file need a ceiling of 1,580 bytes (--ceiling 1580B).",
+      "No plan of at most 1 step is within this ceiling.",
+    )
+    expect_rejection(
+      "--ceiling 59B --min-group 1 --max-steps 2",
+      "Groups of 1 file need a ceiling of 380 bytes (--ceiling 380B).",
       "The headers alone are over this ceiling.",
     )
   })

@@ -98,10 +98,12 @@ pub spec fn can_be_met(entries: [Entry], limits: Limits) -> Bool {
   any rounding: Rounding { meets_limits(entries, rounding, limits) }
 }
 
-// Whether any rounding at all gives groups of this size within the ceiling.
+// Whether any rounding at all gives groups of this size within the ceiling and the cap.
 pub spec fn is_within_reach(entries: [Entry], limits: Limits, group: Int) -> Bool {
   any rounding: Rounding {
-    is_affordable(entries, rounding, limits) and gives_cover(entries, rounding, group)
+    is_affordable(entries, rounding, limits)
+      and gives_cover(entries, rounding, group)
+      and fits_cap(entries, rounding, limits.max_steps)
   }
 }
 

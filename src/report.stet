@@ -16,6 +16,8 @@ fn byte_count(n: i128) -> Text { counted(n.text(), "byte") }
 
 fn file_count(n: Int) -> Text { counted("{n}", "file") }
 
+fn step_count(n: Int) -> Text { counted("{n}", "step") }
+
 fn inputs(tally: Tally, limits: Limits) -> Text {
   all_headers = header_bytes(tally, limits.header)
   ceiling = match limits.ceiling {
@@ -26,12 +28,13 @@ fn inputs(tally: Tally, limits: Limits) -> Text {
     }
   }
 
+  cap_line = if limits.max_steps is some(cap) { "Most steps:     {number(cap)}\n" } else { "" }
   """
     Tally:          {file_count(tally.files)}, {byte_count(tally.bytes())}
     Headers:        {byte_count(limits.header)} each, {number(all_headers)} in all
     Ceiling:        {ceiling} of padding and headers
     Minimum group:  {file_count(limits.min_group)}
-
+    {cap_line}
     """
 }
 
@@ -73,6 +76,8 @@ fn obstacles(comparison: Comparison) -> Text {
 
   cover = if comparison.largest_min_group() is some(files) {
     "This ceiling allows a minimum group of {file_count(files)} (--min-group {files})."
+  } else if comparison.limits.max_steps is some(cap) and comparison.are_headers_affordable() {
+    "No plan of at most {step_count(cap)} is within this ceiling."
   } else {
     "The headers alone are over this ceiling."
   }
