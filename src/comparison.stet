@@ -217,6 +217,23 @@ pub fn Comparison.largest_min_group(self) -> GroupSize? {
   if widest.verdict.is_within_ceiling { widest.smallest_group } else { none }
 }
 
+// The lowest cap that gives an accepted plan. It's none if the other limits can't be met with any.
+pub fn Comparison.lowest_cap(self) -> StepCap? {
+  claim every cap: StepCap {
+    can_be_met(@tally.entries, Limits { ..@limits, max_steps: cap })
+      == (result is some(lowest) and cap >= lowest)
+  }
+
+  uncapped = Candidate(:least_waste, @tally, Limits { ..@limits, max_steps: none }).plan
+  if not uncapped.verdict.is_accepted() { return none }
+
+  // More steps never cost more, so this can bisect.
+  1 + (uncapped.used_steps - 1).partition_point(fewer => {
+    capped = Limits { ..@limits, max_steps: fewer + 1 }
+    not cheapest_plan(@tally, capped, @limits.min_group).verdict.is_within_ceiling
+  })
+}
+
 // The custom plans, and the plan with the most cover of those by digits that are within the
 // ceiling.
 pub fn Comparison.contenders(self) -> List<Candidate> {

@@ -1,6 +1,6 @@
 // These tests run the real main on a simulated machine.
 import server/scenarios { CommandResult, run_command, write_file }
-import ./samples { WideRows }
+import ./samples { SmallCap, SmallCount, SmallRows, WideRows }
 
 const sizes = "size,count\n90,3\n100,2\n120,4\n130,1\n200,2\n250,3\n"
 
@@ -187,6 +187,59 @@ test "the advised ceiling and group are for the cap that was given" with scenari
   })
 }
 
+test "names the lowest cap that would do, if only the cap is in the way" with scenarios {
+  too_few = """
+    least-waste (over ceiling): 320 bytes of padding
+    From  Pad to  Files  Padding
+       0     130     10      220
+     131     250      5      100
+    Larger sizes round up to a power of two.
+
+    most-cover (over ceiling): 320 bytes of padding
+    From  Pad to  Files  Padding
+       0     130     10      220
+     131     250      5      100
+    Larger sizes round up to a power of two.
+
+    Tally:          15 files, 2,230 bytes
+    Headers:        0 bytes each, 0 in all
+    Ceiling:        200 bytes of padding and headers
+    Minimum group:  2 files
+    Most steps:     2
+
+    Plan         Steps  Smallest  Thin  Overhead     Share  Verdict
+    digits-1         2         6     0       458  20.5382%  over ceiling
+    digits-2         4         1     1       298  13.3633%  over ceiling, thin, too many steps
+    digits-3         6         1     1       170   7.6234%  thin, too many steps
+    least-waste      2         5     0       320  14.3498%  over ceiling
+    most-cover       2         5     0       320  14.3498%  over ceiling
+
+    No plan is accepted.
+    Groups of 2 files need a ceiling of 320 bytes (--ceiling 320B).
+    No plan of at most 2 steps is within this ceiling.
+    These limits need 3 steps (--max-steps 3).
+
+    """
+
+  limits = "sizes.csv --ceiling 200B --min-group 2 --max-steps 2"
+  with_tool(() => {
+    expect run_command("{limits} --show least-waste --show most-cover")
+      == CommandResult { exit_code: 1, stdout: too_few }
+    expect run_command("sizes.csv --ceiling 200B --min-group 6 --max-steps 2").stdout
+      .ends_with("\nNo plan of at most 2 steps is within this ceiling.\n")
+  })
+}
+
+test "an advised cap of 1,000 or more has commas, but its option doesn't" with scenarios {
+  rows = List.filled_by(1001, size => "{size},1\n").join("")
+  with_tool(() => {
+    run = run_command("- --ceiling 0B --min-group 1 --max-steps 1000", input: "size,count\n{rows}")
+    expect run.stdout.contains("\nMost steps:     1,000\n")
+    expect run.stdout.contains("\nNo plan of at most 1,000 steps is within this ceiling.\n")
+    expect run.stdout.ends_with("\nThese limits need 1,001 steps (--max-steps 1001).\n")
+  })
+}
+
 // The number that follows these words in a report.
 fn number_after(words: Str, text: Str) -> i128? {
   rest = try text.cut_text(words).1
@@ -196,8 +249,45 @@ fn number_after(words: Str, text: Str) -> i128? {
 // The value that a report advises for an option, just as it's printed.
 fn advised(option: Str, text: Str) -> Str? { (try text.cut_text("({option} ").1).cut(')').0 }
 
-fn run_on_drawn(header: FileSize, ceiling: Str, min_group: i128) -> CommandResult {
-  run_command("drawn.csv --header {header} --ceiling {ceiling} --min-group {min_group}")
+fn run_on_drawn(header: FileSize, ceiling: Str, min_group: i128, cap: i128?) -> CommandResult {
+  capped = if cap is some(steps) { " --max-steps {steps}" } else { "" }
+  run_command("drawn.csv --header {header} --ceiling {ceiling} --min-group {min_group}{capped}")
+}
+
+fn expect_exact_advice(files: i128, header: FileSize, ceiling: Str, min_group: i128, cap: i128?) {
+  run = run_on_drawn(header, ceiling, min_group, cap)
+  expect run.exit_code == if run.stdout.contains("\nAccepted: ") { 0 } else { 1 }
+  if run.exit_code == 0 { return }
+
+  if number_after("need a ceiling of ", run.stdout) is some(bytes) {
+    expect advised("--ceiling", run.stdout) == "{bytes}B"
+    expect run_on_drawn(header, "{bytes}B", min_group, cap).exit_code == 0
+    expect run_on_drawn(header, "{bytes - 1}B", min_group, cap).exit_code == 1
+  } else {
+    expect number_after("The tally has only ", run.stdout) == files and files < min_group
+  }
+
+  if number_after("allows a minimum group of ", run.stdout) is some(group) {
+    expect advised("--min-group", run.stdout) == "{group}"
+    expect run_on_drawn(header, ceiling, group, cap).exit_code == 0
+    expect run_on_drawn(header, ceiling, group + 1, cap).exit_code == 1
+  } else if number_after("No plan of at most ", run.stdout) is some(steps) {
+    expect cap == steps
+    expect run_on_drawn(header, ceiling, 1, cap).exit_code == 1
+    expect run_on_drawn(header, ceiling, 1, none).exit_code == 0
+  } else {
+    expect run.stdout.ends_with("The headers alone are over this ceiling.\n")
+    expect run_on_drawn(header, ceiling, 1, none).exit_code == 1
+    expect run_on_drawn(0, ceiling, 1, none).exit_code == 0
+  }
+
+  if number_after("These limits need ", run.stdout) is some(steps) {
+    expect advised("--max-steps", run.stdout) == "{steps}"
+    expect run_on_drawn(header, ceiling, min_group, steps).exit_code == 0
+    expect run_on_drawn(header, ceiling, min_group, steps - 1).exit_code == 1
+  } else {
+    expect run_on_drawn(header, ceiling, min_group, none).exit_code == 1
+  }
 }
 
 test "the printed advice works, and one byte less or one file more doesn't" (
@@ -212,27 +302,26 @@ test "the printed advice works, and one byte less or one file more doesn't" (
   ceiling = if is_percentage { "{amount}%" } else { "{amount}B" }
   with_tool(() => {
     write_file("drawn.csv", "size,count\n{rows.map(row => "{row.0},{row.1}\n").join("")}")
-    run = run_on_drawn(header, ceiling, min_group)
-    expect run.exit_code == if run.stdout.contains("\nAccepted: ") { 0 } else { 1 }
-    if run.exit_code == 0 { return }
+    expect_exact_advice(files, header, ceiling, min_group, none)
+  })
+}
 
-    if number_after("need a ceiling of ", run.stdout) is some(bytes) {
-      expect advised("--ceiling", run.stdout) == "{bytes}B"
-      expect run_on_drawn(header, "{bytes}B", min_group).exit_code == 0
-      expect run_on_drawn(header, "{bytes - 1}B", min_group).exit_code == 1
-    } else {
-      expect number_after("The tally has only ", run.stdout) == files and files < min_group
-    }
-
-    if number_after("allows a minimum group of ", run.stdout) is some(group) {
-      expect advised("--min-group", run.stdout) == "{group}"
-      expect run_on_drawn(header, ceiling, group).exit_code == 0
-      expect run_on_drawn(header, ceiling, group + 1).exit_code == 1
-    } else {
-      expect run.stdout.ends_with("The headers alone are over this ceiling.\n")
-      expect run_on_drawn(header, ceiling, 1).exit_code == 1
-      expect run_on_drawn(0, ceiling, 1).exit_code == 0
-    }
+test "the printed advice works under a cap, and one step fewer doesn't" (
+  rows: SmallRows,
+  header: Bool,
+  ceiling: u8,
+  min_group: SmallCount,
+  cap: SmallCap,
+) with scenarios {
+  with_tool(() => {
+    write_file("drawn.csv", "size,count\n{rows.map(row => "{row.0},{row.1}\n").join("")}")
+    expect_exact_advice(
+      rows.sum(row => i128(row.1)),
+      Int(header),
+      "{ceiling}B",
+      min_group,
+      i128(cap),
+    )
   })
 }
 

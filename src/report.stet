@@ -66,6 +66,10 @@ fn obstacles(comparison: Comparison) -> Text {
     result.contains("(--min-group {files})")
   }
 
+  claim if comparison.limits.max_steps is not none and comparison.lowest_cap() is some(cap) {
+    result.contains("(--max-steps {cap})")
+  }
+
   cost = if comparison.lowest_ceiling() is some(bytes) {
     group = file_count(comparison.limits.min_group)
     "Groups of {group} need a ceiling of {byte_count(bytes)} (--ceiling {bytes}B)."
@@ -80,6 +84,10 @@ fn obstacles(comparison: Comparison) -> Text {
     "No plan of at most {step_count(cap)} is within this ceiling."
   } else {
     "The headers alone are over this ceiling."
+  }
+
+  if comparison.limits.max_steps is not none and comparison.lowest_cap() is some(cap) {
+    return "{cost}\n{cover}\nThese limits need {step_count(cap)} (--max-steps {cap}).\n"
   }
 
   "{cost}\n{cover}\n"
