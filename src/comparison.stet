@@ -36,6 +36,19 @@ pub Design is Shown, FromText {
   }
 }
 
+pub data CustomDesign { design: Design } where design is :least_waste | :most_cover
+
+pub CustomDesign is Shown, FromText {
+  misfit = "must be least-waste or most-cover"
+
+  fn text(self) -> Text { @design.text() }
+
+  fn read(text: Str) -> CustomDesign? {
+    design = try Design.read(text)
+    if design is :least_waste | :most_cover { CustomDesign { design } } else { none }
+  }
+}
+
 // So the report can't accept one plan under another's name.
 pub proof fn a_name_reads_as_its_design(design: Design) {
   claim Design.read(design.text()) == design

@@ -4,9 +4,10 @@ must only panic explicitly
 import cli
 import io
 import system
-import ./comparison { Candidate, Comparison, Design }
+import ./comparison { Candidate, Comparison, CustomDesign, Design }
 import ./limits { Ceiling, GroupSize, Limits, StepCap }
 import ./report
+import ./steps_file
 import ./tally { FileSize, Problem, Tally }
 
 // Plans the steps to which a messenger rounds attachment sizes upward.
@@ -17,7 +18,8 @@ data Options {
   max_steps: StepCap?,    // the most steps that a plan may have
   header: FileSize = 0,   // the bytes that are sent with each padded file
   show: List<Design>,     // whose boundary table to print: digits-N, least-waste or most-cover
-}
+  export: CustomDesign?,  // whose steps to print in place of the report: least-waste or most-cover
+} where export is none or show.is_empty(), "--export can't be used with --show"
 
 Options is cli.Cli {
   tally as "TALLY",
@@ -25,10 +27,11 @@ Options is cli.Cli {
   min_group as "--min-group FILES",
   max_steps as "--max-steps N",
   header as "--header BYTES",
-  show as "--show PLAN"
+  show as "--show PLAN",
+  export as "--export PLAN"
 }
 
-const none_accepted: u8 = 1
+const not_accepted: u8 = 1
 const bad_input: u8 = 2
 const lost_output: u8 = 3
 
@@ -51,6 +54,23 @@ fn read_tally(path: Path?) -> Tally {
   Tally.parse(text) catch e {
     fail BadTally { message: if e is Problem(problem) { problem.message } else { "{e}" } }
   }
+}
+
+fn export_steps(candidate: Candidate) -> u8 {
+  proved require candidate.plan.rounding is :custom(_)
+
+  verdict = candidate.plan.verdict
+  if not verdict.is_accepted() {
+    message = "{candidate.design} isn't accepted: {verdict.label()}"
+    return io.report(not_accepted, "padplan: {system.unquoted_line(message)}")
+  }
+
+  :custom(boundaries) = candidate.plan.rounding else panic("only custom plans are exported")
+  io.write_stdout(steps_file.render(boundaries)) catch e {
+    return io.report(lost_output, "padplan: the steps are incomplete: {e}")
+  }
+
+  0
 }
 
 fn main() -> u8 {
@@ -98,6 +118,8 @@ fn main() -> u8 {
     max_steps: options.max_steps,
   }
 
+  if options.export is some(custom) { return export_steps(Candidate(custom.design, tally, limits)) }
+
   comparison = Comparison(tally, limits)
   shown = if options.show.is_empty() {
     comparison.contenders()
@@ -109,5 +131,5 @@ fn main() -> u8 {
     return io.report(lost_output, "padplan: the report is incomplete: {e}")
   }
 
-  if comparison.accepted().is_empty() { none_accepted } else { 0 }
+  if comparison.accepted().is_empty() { not_accepted } else { 0 }
 }

@@ -376,3 +376,41 @@ test "both limits are needed, and are checked" with scenarios {
     expect run_command("sizes.csv --ceiling 10 --min-group 3").exit_code == 2
   })
 }
+
+test "--export prints a custom plan's steps in place of the report" with scenarios {
+  with_tool(() => {
+    expect run_command("sizes.csv {options} --export least-waste")
+      == CommandResult { stdout: "pad_to\n100\n120\n200\n250\n" }
+    expect run_command("sizes.csv {options} --export most-cover")
+      == CommandResult { stdout: "pad_to\n120\n250\n" }
+
+    write_file("round.csv", "size,count\n1000,2\n2000,2\n3000,2\n")
+    expect run_command("round.csv --ceiling 20% --min-group 2 --max-steps 2 --export least-waste")
+      == CommandResult { stdout: "pad_to\n1000\n3000\n" }
+  })
+}
+
+test "a plan that isn't accepted isn't exported" with scenarios {
+  with_tool(() => {
+    expect run_command("sizes.csv --ceiling 200B --min-group 2 --max-steps 2 --export most-cover")
+      == CommandResult {
+        exit_code: 1,
+        stderr: "padplan: most-cover isn't accepted: over ceiling\n",
+      }
+
+    expect run_command("sizes.csv --ceiling 0B --min-group 16 --export least-waste")
+      == CommandResult {
+        exit_code: 1,
+        stderr: "padplan: least-waste isn't accepted: over ceiling, thin\n",
+      }
+  })
+}
+
+test "--export takes only a custom plan, and no --show" with scenarios {
+  with_tool(() => {
+    expect run_command("sizes.csv {options} --export {each("digits-1", "given", "least_waste")}")
+      == refusal("--export must be least-waste or most-cover (see --help)")
+    expect run_command("sizes.csv {options} --export least-waste --show least-waste")
+      == refusal("--export can't be used with --show (see --help)")
+  })
+}

@@ -25,6 +25,14 @@ expect_text out 'least-waste, most-cover'
 expect_exit 1 "$PROGRAM" - --ceiling 29B --min-group 5 < in
 expect_text out 'Groups of 5 files need a ceiling of 30 bytes (--ceiling 30B).'
 
+expect_exit 0 "$PROGRAM" in --ceiling 30B --min-group 5 --export most-cover
+printf 'pad_to\n100\n' | cmp - out
+
+if [ -w /dev/full ]; then
+  expect_exit 3 sh -c '"$PROGRAM" in --ceiling 30B --min-group 5 > /dev/full'
+  expect_exit 3 sh -c '"$PROGRAM" in --ceiling 30B --min-group 5 --export most-cover > /dev/full'
+fi
+
 expect_exit 2 "$PROGRAM" missing --ceiling 30B --min-group 5
 expect_text err 'no such file or folder'
 
