@@ -1,5 +1,6 @@
 // The volunteers' count of how many files there are of each size.
 import csv
+import ./records
 
 // This is the largest power of two in an Int, so no rounding takes a size past it.
 pub const max_size = 1 << 62
@@ -64,18 +65,7 @@ pub fn Tally.new(take rows: List<Entry>) -> Tally {
   Tally { entries, files }
 }
 
-// With a second size or count, there's no telling which one is meant.
-fn refuse_repeated_columns(text: Str) {
-  var header = csv.reader(text, ',')
-  if not header.next() { return }
-  for name in csv.column_names<Entry>() {
-    if header.row.count(cell => cell == name) > 1 {
-      fail csv.ParseError { line: header.line, kind: :duplicate_column }
-    }
-  }
-}
-
-// Reads CSV that has the columns size and count. Any others may share a name, and be of any length.
+// Reads CSV that has the columns size and count.
 pub fn Tally.parse(text: Str) -> Tally {
   claim if succeeds {
     any csv.decode_with<Entry>(source, _, _, _) returned rows {
@@ -89,13 +79,7 @@ pub fn Tally.parse(text: Str) -> Tally {
     succeeds == (1 <= rows.sum(row => row.count) <= Int.max_value())
   }
 
-  refuse_repeated_columns(text)
-  options = csv.Options {
-    header_rules: csv.HeaderRules { duplicate_names: :first },
-    max_row_bytes: text.size,
-  }
-
-  Tally(csv.decode_with<Entry>(text, options))
+  Tally(records.parse<Entry>(text))
 }
 
 // The size of all the files together, without padding or headers.
