@@ -10,20 +10,22 @@ import ./plan {
 import ./rounding { Boundaries, Digits, Rounding }
 import ./tally { Tally }
 
-// Both custom designs are within the cap.
+// The two cheapest designs are chosen from the steps that are within the cap.
 pub type Design =
   | digits(Digits)
   | least_waste  // The cheapest custom steps that give the minimum group.
   | most_cover   // The cheapest custom steps that give the largest groups within the ceiling.
+  | given        // The custom steps that the volunteers supplied.
 
 pub Design is Shown, FromText {
-  misfit = "must be digits-1 to digits-63, least-waste or most-cover"
+  misfit = "must be digits-1 to digits-63, least-waste, most-cover or given"
 
   fn text(self) -> Text {
     match self {
       :digits(digits) => "digits-{digits}"
       :least_waste => "least-waste"
       :most_cover => "most-cover"
+      :given => "given"
     }
   }
 
@@ -31,6 +33,7 @@ pub Design is Shown, FromText {
     match text {
       "least-waste" => :least_waste
       "most-cover" => :most_cover
+      "given" => :given
       else => :digits(try Digits.of(try text.strip_prefix("digits-")?.to_int()))
     }
   }
@@ -68,6 +71,7 @@ pub spec fn Candidate.is_right_for(self, tally: Tally, limits: Limits) -> Bool {
         limits.max_steps,
       )
     :most_cover => @plan.rounding is :custom(_) and has_most_cover(@plan, tally, limits)
+    :given => @plan.rounding is :custom(_)
   }
 }
 
@@ -104,7 +108,14 @@ fn largest_affordable_group(tally: Tally, limits: Limits) -> GroupSize? {
 }
 
 // Where a custom design can't reach its aim, its plan is the nearest miss, with a verdict to match.
-pub fn Candidate.new(design: Design, tally: Tally, limits: Limits) -> Candidate {
+pub fn Candidate.new(
+  design: Design,
+  tally: Tally,
+  limits: Limits,
+  given: Boundaries? = none,
+) -> Candidate {
+  proved require design is not :given or given is not none
+  claim if design is :given and given is some(steps) { result.plan.rounding == :custom(steps) }
   claim result.plan.verdict.is_accepted()
     == meets_limits(tally.entries, result.plan.rounding, limits)
   claim result.is_right_for(tally, limits) and result.design == design
@@ -114,6 +125,7 @@ pub fn Candidate.new(design: Design, tally: Tally, limits: Limits) -> Candidate 
     :digits(digits) => Plan(tally, :leading_digits(digits), limits)
     :least_waste => cheapest_plan(tally, limits, min(limits.min_group, tally.files))
     :most_cover => cheapest_plan(tally, limits, largest_affordable_group(tally, limits) else 1)
+    :given => Plan(tally, :custom(given else panic("`given` needs its steps")), limits)
   }
 
   Candidate { design, plan }
@@ -154,14 +166,19 @@ pub type Comparison {
   pub readonly by_digits: List<Candidate>,
   pub readonly least_waste: Candidate,
   pub readonly most_cover: Candidate,
+  pub readonly given: Candidate?,
 }
   claim are_by_digits(@by_digits, @tally, @limits)
   claim @least_waste.design is :least_waste and @least_waste.is_right_for(@tally, @limits)
   claim @most_cover.design is :most_cover and @most_cover.is_right_for(@tally, @limits)
+  claim if @given is some(given) {
+    given.design is :given and given.is_right_for(@tally, @limits)
+  }
 
-pub fn Comparison.new(tally: Tally, limits: Limits) -> Comparison {
+pub fn Comparison.new(tally: Tally, limits: Limits, given: Boundaries? = none) -> Comparison {
   claim terminates
   claim result.tally == tally and result.limits == limits
+  claim result.has_given(given)
 
   Comparison {
     tally,
@@ -169,6 +186,21 @@ pub fn Comparison.new(tally: Tally, limits: Limits) -> Comparison {
     by_digits: digit_candidates(tally, limits),
     least_waste: Candidate(:least_waste, tally, limits),
     most_cover: Candidate(:most_cover, tally, limits),
+    given: if given is none { none } else { Candidate(:given, tally, limits, given) },
+  }
+}
+
+// The plan called `given` has just these steps, and there's no such plan if there are none.
+pub spec fn Comparison.has_given(self, steps: Boundaries?) -> Bool {
+  candidate = @given else return steps is none
+  steps is some(boundaries) and candidate.plan.rounding == :custom(boundaries)
+}
+
+fn Comparison.custom(self) -> List<Candidate> {
+  if @given is some(given) {
+    [@least_waste, @most_cover, given]
+  } else {
+    [@least_waste, @most_cover]
   }
 }
 
@@ -176,8 +208,9 @@ pub fn Comparison.all(self) -> List<Candidate> {
   claim every candidate in result { candidate.is_right_for(@tally, @limits) }
   claim result.has(@least_waste) and result.has(@most_cover)
   claim every candidate in @by_digits { result.has(candidate) }
+  claim if @given is some(given) { result.has(given) }
 
-  @by_digits + [@least_waste, @most_cover]
+  @by_digits + @custom()
 }
 
 pub spec fn Comparison.can_meet_limits(self) -> Bool { can_be_met(@tally.entries, @limits) }
@@ -194,6 +227,18 @@ pub fn Comparison.accepted(self) -> List<Candidate> {
 
   proof custom_plans_miss_nothing(self)
   @all().filter(candidate => candidate.plan.verdict.is_accepted())
+}
+
+// Given steps pass or fail by themselves. Without them, any accepted plan will do.
+pub fn Comparison.passes(self) -> Bool {
+  claim result
+    == if @given is some(given) {
+      meets_limits(@tally.entries, given.plan.rounding, @limits)
+    } else {
+      @can_meet_limits()
+    }
+
+  if @given is some(given) { given.plan.verdict.is_accepted() } else { not @accepted().is_empty() }
 }
 
 // The fewest bytes of overhead that give the minimum group. It's none if there are too few files.
@@ -251,5 +296,5 @@ pub fn Comparison.lowest_cap(self) -> StepCap? {
 // ceiling.
 pub fn Comparison.contenders(self) -> List<Candidate> {
   affordable = @by_digits.filter(candidate => candidate.plan.verdict.is_within_ceiling)
-  affordable.first_items(1) + [@least_waste, @most_cover]
+  affordable.first_items(1) + @custom()
 }

@@ -7,19 +7,27 @@ import system
 import ./comparison { Candidate, Comparison, CustomDesign, Design }
 import ./limits { Ceiling, GroupSize, Limits, StepCap }
 import ./report
+import ./rounding { Boundaries }
 import ./steps_file
 import ./tally { FileSize, Problem, Tally }
 
 // Plans the steps to which a messenger rounds attachment sizes upward.
 data Options {
   tally: cli.FileOrDash,  // CSV with the columns size and count, or - for standard input
-  ceiling: Ceiling,       // the most padding and headers, as in 12.5% or 4096B
-  min_group: GroupSize,   // the fewest files that give each other cover
-  max_steps: StepCap?,    // the most steps that a plan may have
-  header: FileSize = 0,   // the bytes that are sent with each padded file
-  show: List<Design>,     // whose boundary table to print: digits-N, least-waste or most-cover
+  ceiling: Ceiling,  // the most padding and headers, as in 12.5% or 4096B
+  min_group: GroupSize,  // the fewest files that give each other cover
+  max_steps: StepCap?,  // the most steps that a plan may have
+  header: FileSize = 0,  // the bytes that are sent with each padded file
+  show: List<Design>,  // whose boundary table to print: digits-N, least-waste, most-cover or given
   export: CustomDesign?,  // whose steps to print in place of the report: least-waste or most-cover
-} where export is none or show.is_empty(), "--export can't be used with --show"
+  // CSV with the column pad_to, to judge as the plan given, or - for standard input
+  steps: cli.FileOrDash?,
+}
+  where export is none or show.is_empty(), "--export can't be used with --show",
+    export is none or steps is none, "--export can't be used with --steps",
+    steps is not none or not show.has(:given), "--show given needs --steps",
+    tally.file() is not none or steps is none or steps?.file() is not none,
+    "the tally and --steps can't both be standard input"
 
 Options is cli.Cli {
   tally as "TALLY",
@@ -28,14 +36,15 @@ Options is cli.Cli {
   max_steps as "--max-steps N",
   header as "--header BYTES",
   show as "--show PLAN",
-  export as "--export PLAN"
+  export as "--export PLAN",
+  steps as "--steps FILE"
 }
 
 const not_accepted: u8 = 1
 const bad_input: u8 = 2
 const lost_output: u8 = 3
 
-type BadTally { message: Text }
+type BadInput { message: Text }
 
 fn read_tally(path: Path?) -> Tally {
   // The whole input is parsed, and its tally is neither changed nor refused afterward.
@@ -49,11 +58,17 @@ fn read_tally(path: Path?) -> Tally {
     any Tally.parse(_) returned parsed { result == parsed }
   }
 
-  bytes = io.reader_or_stdin(path).read_all() catch e { fail BadTally { message: "{e}" } }
-  text = bytes.utf8() else fail BadTally { message: "the tally isn't UTF-8 text" }
+  bytes = io.reader_or_stdin(path).read_all() catch e { fail BadInput { message: "{e}" } }
+  text = bytes.utf8() else fail BadInput { message: "the tally isn't UTF-8 text" }
   Tally.parse(text) catch e {
-    fail BadTally { message: if e is Problem(problem) { problem.message } else { "{e}" } }
+    fail BadInput { message: if e is Problem(problem) { problem.message } else { "{e}" } }
   }
+}
+
+fn read_steps(path: Path?) -> Boundaries {
+  bytes = io.reader_or_stdin(path).read_all() catch e { fail BadInput { message: "{e}" } }
+  text = bytes.utf8() else fail BadInput { message: "it isn't UTF-8 text" }
+  steps_file.parse(text) catch e { fail BadInput { message: "{e}" } }
 }
 
 fn export_steps(candidate: Candidate) -> u8 {
@@ -111,6 +126,10 @@ fn main() -> u8 {
     return io.report(bad_input, "padplan: {system.unquoted_line(e.message)}")
   }
 
+  given = (if options.steps is some(file) { read_steps(file.path()) } else { none }) catch e {
+    return io.report(bad_input, "padplan: the steps file: {system.unquoted_line(e.message)}")
+  }
+
   limits = Limits {
     header: options.header,
     ceiling: options.ceiling,
@@ -120,16 +139,16 @@ fn main() -> u8 {
 
   if options.export is some(custom) { return export_steps(Candidate(custom.design, tally, limits)) }
 
-  comparison = Comparison(tally, limits)
+  comparison = Comparison(tally, limits, given)
   shown = if options.show.is_empty() {
     comparison.contenders()
   } else {
-    options.show.map(design => Candidate(design, tally, limits))
+    options.show.map(design => Candidate(design, tally, limits, given))
   }
 
   io.write_stdout(report.render(comparison, shown)) catch e {
     return io.report(lost_output, "padplan: the report is incomplete: {e}")
   }
 
-  if comparison.accepted().is_empty() { not_accepted } else { 0 }
+  if comparison.passes() { 0 } else { not_accepted }
 }

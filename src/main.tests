@@ -414,3 +414,155 @@ test "--export takes only a custom plan, and no --show" with scenarios {
       == refusal("--export can't be used with --show (see --help)")
   })
 }
+
+test "--steps adds the plan given, which --show can name" with scenarios {
+  checked = """
+    given (accepted): 200 bytes of padding
+    From  Pad to  Files  Padding
+       0     120      9      130
+     121     200      3       70
+     201     250      3        0
+    Larger sizes round up to a power of two.
+
+    Tally:          15 files, 2,230 bytes
+    Headers:        4 bytes each, 60 in all
+    Ceiling:        446 bytes (20%) of padding and headers
+    Minimum group:  3 files
+    Most steps:     3
+
+    Plan         Steps  Smallest  Thin  Overhead     Share  Verdict
+    digits-1         2         6     0       518  23.2287%  over ceiling
+    digits-2         4         1     1       358  16.0539%  thin, too many steps
+    least-waste      3         5     0       230  10.3140%  accepted
+    most-cover       2         6     0       410  18.3857%  accepted
+    given            3         3     0       260  11.6592%  accepted
+
+    Accepted: least-waste, most-cover, given
+
+    """
+
+  with_tool(() => {
+    steps = "pad_to\n120\n200\n250\n"
+    expect run_command("sizes.csv {options} --max-steps 3 --steps - --show given", input: steps)
+      == CommandResult { stdout: checked }
+  })
+}
+
+test "given steps decide the exit code, though other plans are accepted" with scenarios {
+  outgrown = """
+    digits-1 (thin): 389 bytes of padding, 1 file without cover
+    From  Pad to  Files  Padding
+      17      32      3        6
+      65     128      7      171
+     257     512      1      212  thin
+    Other sizes also round up to 1 leading binary digit.
+
+    least-waste (accepted): 760 bytes of padding
+    From  Pad to  Files  Padding
+       0      30      3        0
+      31      95      3        0
+      96     300      5      760
+    Larger sizes round up to a power of two.
+
+    most-cover (accepted): 760 bytes of padding
+    From  Pad to  Files  Padding
+       0      30      3        0
+      31      95      3        0
+      96     300      5      760
+    Larger sizes round up to a power of two.
+
+    given (thin): 357 bytes of padding, 1 file without cover
+    From  Pad to  Files  Padding
+       0      40      3       30
+      61     120      7      115
+     257     512      1      212  thin
+    Larger sizes round up to a power of two.
+
+    Tally:          11 files, 1,115 bytes
+    Headers:        0 bytes each, 0 in all
+    Ceiling:        780 bytes (70%) of padding and headers
+    Minimum group:  3 files
+    Most steps:     3
+
+    Plan         Steps  Smallest  Thin  Overhead     Share  Verdict
+    digits-1         3         1     1       389  34.8879%  thin
+    least-waste      3         3     0       760  68.1615%  accepted
+    most-cover       3         3     0       760  68.1615%  accepted
+    given            3         1     1       357  32.0180%  thin
+
+    Accepted: least-waste, most-cover
+
+    """
+
+  with_tool(() => {
+    write_file("next.csv", "size,count\n30,3\n95,3\n110,4\n300,1\n")
+    write_file("live.csv", "note,pad_to\nvideo,250\nsticker,40\nphoto,120\nvoice,60\nphoto,120\n")
+    limits = "next.csv --ceiling 70% --steps live.csv"
+    expect run_command("{limits} --min-group 3 --max-steps 3")
+      == CommandResult { exit_code: 1, stdout: outgrown }
+
+    // The power of two above the last step counts against the cap.
+    expect run_command("{limits} --min-group 1 --max-steps 3").exit_code == 0
+    expect run_command("{limits} --min-group 1 --max-steps 2").stdout
+      .contains("given (too many steps)")
+  })
+}
+
+test "says what's wrong with a steps file" with scenarios {
+  (contents, complaint) = each(
+    ("pad_to\n", "it has no rows"),
+    ("pad_to\n120\n1k\n", "pad_to: must be a whole number, on line 3"),
+  )
+  with_tool(() => {
+    write_file("live.csv", contents)
+    write_file("photo.jpg", [0xff, 0xd8])
+    command = "sizes.csv --ceiling 20% --min-group 3 --steps"
+    expect run_command("{command} live.csv") == refusal("the steps file: {complaint}")
+    expect run_command("{command} photo.jpg") == refusal("the steps file: it isn't UTF-8 text")
+    expect run_command("{command} gone.csv")
+      == refusal(`the steps file: "gone.csv": no such file or folder`)
+  })
+}
+
+test "options that clash with --steps, or need it" with scenarios {
+  with_tool(() => {
+    write_file("live.csv", "pad_to\n250\n")
+    expect run_command(
+      "sizes.csv --ceiling 20% --min-group 3 --export least-waste --steps live.csv"
+    ) == refusal("--export can't be used with --steps (see --help)")
+    expect run_command("sizes.csv {options} --show given")
+      == refusal("--show given needs --steps (see --help)")
+    expect run_command("- {options} --steps -", input: sizes)
+      == refusal("the tally and --steps can't both be standard input (see --help)")
+  })
+}
+
+// The cells after a plan's name in the comparison.
+fn figures_of(plan: Str, text: Str) -> Text? {
+  line = try text.lines().first_where(line => line.starts_with("{plan}  "))
+  line[plan.size..].words().list().join(" ")
+}
+
+test "exported steps come back with the same table and figures" (
+  rows: WideRows,
+  header: u8,
+  percent: u8,
+  eighths: u8,
+  cap: SmallCap,
+) with scenarios {
+  plan = each("least-waste", "most-cover")
+  min_group = 1 + i128(rows.sum(row => row.1) - 1) * (eighths % 9) / 8
+  limits = "--header {header} --ceiling {percent}% --min-group {min_group} --max-steps {cap}"
+  with_tool(() => {
+    write_file("drawn.csv", "size,count\n{rows.map(row => "{row.0},{row.1}\n").join("")}")
+    planned = run_command("drawn.csv {limits} --show {plan}")
+    exported = run_command("drawn.csv {limits} --export {plan}")
+    expect exported.exit_code == planned.exit_code
+    if exported.exit_code != 0 { return }
+
+    checked = run_command("drawn.csv {limits} --steps - --show given", input: exported.stdout)
+    expect checked.exit_code == 0 and exported.stdout.lines().size <= 1 + cap
+    expect checked.stdout.starts_with(planned.stdout.cut_text("Tally:").0.replace(plan, "given"))
+    expect figures_of("given", checked.stdout) == (figures_of(plan, planned.stdout) else "missing")
+  })
+}

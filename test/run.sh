@@ -28,6 +28,10 @@ expect_text out 'Groups of 5 files need a ceiling of 30 bytes (--ceiling 30B).'
 expect_exit 0 "$PROGRAM" in --ceiling 30B --min-group 5 --export most-cover
 printf 'pad_to\n100\n' | cmp - out
 
+mv out live
+expect_exit 0 "$PROGRAM" - --ceiling 30B --min-group 5 --steps live < in
+expect_text out 'least-waste, most-cover, given'
+
 if [ -w /dev/full ]; then
   expect_exit 3 sh -c '"$PROGRAM" in --ceiling 30B --min-group 5 > /dev/full'
   expect_exit 3 sh -c '"$PROGRAM" in --ceiling 30B --min-group 5 --export most-cover > /dev/full'
