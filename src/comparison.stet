@@ -88,6 +88,7 @@ spec fn has_most_cover(plan: Plan, tally: Tally, limits: Limits) -> Bool {
 fn cheapest_plan(tally: Tally, limits: Limits, group: GroupSize) -> Plan {
   require group <= tally.files
   claim result.is_exact_for(tally.entries, limits)
+    and result == Plan(tally, result.rounding, limits)
   claim result.rounding is :custom(_)
     and is_cheapest_cover(tally.entries, result.rounding, group, limits.max_steps)
   claim result.verdict.is_within_ceiling == is_within_reach(tally.entries, limits, group)
@@ -119,6 +120,7 @@ pub fn Candidate.new(
   claim result.plan.verdict.is_accepted()
     == meets_limits(tally.entries, result.plan.rounding, limits)
   claim result.is_right_for(tally, limits) and result.design == design
+  claim result.plan == Plan(tally, result.plan.rounding, limits)
 
   proof groups_of_one_are_free(tally)
   plan = match design {
@@ -129,6 +131,12 @@ pub fn Candidate.new(
   }
 
   Candidate { design, plan }
+}
+
+// So steps that are exported and given back have the same padding, figures and verdict.
+pub proof fn a_custom_plan_can_be_given_back(custom: CustomDesign, tally: Tally, limits: Limits) {
+  spec plan = Candidate(custom.design, tally, limits).plan
+  claim plan.rounding is :custom(steps) and Candidate(:given, tally, limits, steps).plan == plan
 }
 
 spec fn are_by_digits(candidates: [Candidate], tally: Tally, limits: Limits) -> Bool {
@@ -229,14 +237,14 @@ pub fn Comparison.accepted(self) -> List<Candidate> {
   @all().filter(candidate => candidate.plan.verdict.is_accepted())
 }
 
-// Given steps pass or fail by themselves. Without them, any accepted plan will do.
+// Given steps pass or fail by themselves. Without them, any steps that meet the limits will do.
+pub spec fn Comparison.should_pass(self) -> Bool {
+  given = @given else return @can_meet_limits()
+  meets_limits(@tally.entries, given.plan.rounding, @limits)
+}
+
 pub fn Comparison.passes(self) -> Bool {
-  claim result
-    == if @given is some(given) {
-      meets_limits(@tally.entries, given.plan.rounding, @limits)
-    } else {
-      @can_meet_limits()
-    }
+  claim result == @should_pass()
 
   if @given is some(given) { given.plan.verdict.is_accepted() } else { not @accepted().is_empty() }
 }
@@ -272,24 +280,45 @@ pub fn Comparison.largest_min_group(self) -> GroupSize? {
 
   proof groups_of_one_are_free(@tally)
   widest = @most_cover.plan
+  prove gives_cover(@tally.entries, widest.rounding, 1)
   if widest.verdict.is_within_ceiling { widest.smallest_group } else { none }
+}
+
+// More steps never cost more, so this can bisect.
+fn fewest_affordable_steps(tally: Tally, limits: Limits, enough: StepCap) -> StepCap {
+  require limits.min_group <= tally.files
+  proved require can_be_met_with(tally, limits, enough)
+  claim can_be_met_with(tally, limits, result)
+  claim result == 1 or not can_be_met_with(tally, limits, result - 1)
+
+  1 + (enough - 1).partition_point(fewer => {
+    capped = Limits { ..limits, max_steps: fewer + 1 }
+    not cheapest_plan(tally, capped, limits.min_group).verdict.is_within_ceiling
+  })
+}
+
+spec fn can_be_met_with(tally: Tally, limits: Limits, cap: StepCap) -> Bool {
+  can_be_met(tally.entries, Limits { ..limits, max_steps: cap })
 }
 
 // The lowest cap that gives an accepted plan. It's none if the other limits can't be met with any.
 pub fn Comparison.lowest_cap(self) -> StepCap? {
   claim every cap: StepCap {
-    can_be_met(@tally.entries, Limits { ..@limits, max_steps: cap })
-      == (result is some(lowest) and cap >= lowest)
+    can_be_met_with(@tally, @limits, cap) == (result is some(lowest) and cap >= lowest)
   }
 
+  proof no_group_exceeds_the_tally(@tally)
   uncapped = Candidate(:least_waste, @tally, Limits { ..@limits, max_steps: none }).plan
   if not uncapped.verdict.is_accepted() { return none }
 
-  // More steps never cost more, so this can bisect.
-  1 + (uncapped.used_steps - 1).partition_point(fewer => {
-    capped = Limits { ..@limits, max_steps: fewer + 1 }
-    not cheapest_plan(@tally, capped, @limits.min_group).verdict.is_within_ceiling
+  prove meets_limits(@tally.entries, uncapped.rounding, Limits {
+    ..@limits,
+    max_steps: uncapped.used_steps,
   })
+
+  lowest = fewest_affordable_steps(@tally, @limits, uncapped.used_steps)
+  proof higher_caps_do_too(@tally, @limits, lowest)
+  lowest
 }
 
 // The custom plans, and the plan with the most cover of those by digits that are within the

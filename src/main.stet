@@ -40,6 +40,10 @@ Options is cli.Cli {
   steps as "--steps FILE"
 }
 
+spec fn Options.asks_for(self) -> Limits {
+  Limits { header: @header, ceiling: @ceiling, min_group: @min_group, max_steps: @max_steps }
+}
+
 const not_accepted: u8 = 1
 const bad_input: u8 = 2
 const lost_output: u8 = 3
@@ -66,6 +70,17 @@ fn read_tally(path: Path?) -> Tally {
 }
 
 fn read_steps(path: Path?) -> Boundaries {
+  // The whole file is parsed, and its steps are neither changed nor refused afterward.
+  claim before io.reader_or_stdin(path: opened) { opened == path }
+  claim before steps_file.parse(source) {
+    any io.Reader.read_all(_, _) returned input { source.bytes == input }
+  }
+
+  claim succeeds == (steps_file.parse returned _)
+  claim if succeeds {
+    any steps_file.parse(_) returned parsed { result == parsed }
+  }
+
   bytes = io.reader_or_stdin(path).read_all() catch e { fail BadInput { message: "{e}" } }
   text = bytes.utf8() else fail BadInput { message: "it isn't UTF-8 text" }
   steps_file.parse(text) catch e { fail BadInput { message: "{e}" } }
@@ -73,6 +88,17 @@ fn read_steps(path: Path?) -> Boundaries {
 
 fn export_steps(candidate: Candidate) -> u8 {
   proved require candidate.plan.rounding is :custom(_)
+
+  // Only an accepted plan is printed, and with just its own steps.
+  claim before io.write_stdout(output) {
+    candidate.plan.verdict.is_accepted() and any steps_file.render(steps) returned text {
+      output == text.bytes and candidate.plan.rounding == :custom(steps)
+    }
+  }
+
+  claim candidate.plan.verdict.is_accepted() == (io.write_stdout called)
+  claim result
+    == if io.write_stdout returned _ { 0 } else if io.write_stdout failed _ { 3 } else { 1 }
 
   verdict = candidate.plan.verdict
   if not verdict.is_accepted() {
@@ -89,37 +115,57 @@ fn export_steps(candidate: Candidate) -> u8 {
 }
 
 fn main() -> u8 {
-  // Input that isn't refused gets a report, on the tally and the limits that were given.
+  // Input that isn't refused gets a report or an export, for the files and limits that were given.
   claim cli.read<Options> failed _ or read_tally called
   claim before read_tally(path) {
     any cli.read<Options>(_, _, _, _, _) returned given { path == given.tally.path() }
   }
 
-  claim after read_tally(_) returned _ { io.write_stdout called }
+  claim before read_steps(path) {
+    any cli.read<Options>(_, _, _, _, _) returned given {
+      given.steps is some(file) and path == file.path()
+    }
+  }
+
+  claim after read_tally(_) returned _ {
+    io.write_stdout called or export_steps called or read_steps failed _
+  }
+
   claim before io.write_stdout(output) {
-    any report.render(_, _) returned text { output == text.bytes }
+    (any report.render(_, _) returned text { output == text.bytes })
+      or any steps_file.render(_) returned text { output == text.bytes }
   }
 
   claim before report.render(compared, _) {
     (any read_tally(_) returned files { compared.tally == files })
       and any cli.read<Options>(_, _, _, _, _) returned given {
-        compared.limits == Limits {
-          header: given.header,
-          ceiling: given.ceiling,
-          min_group: given.min_group,
-          max_steps: given.max_steps,
-        }
+        compared.limits == given.asks_for()
+          and given.export is none
+          and if given.steps is none {
+            compared.given is none
+          } else {
+            any read_steps(_) returned steps { compared.has_given(steps) }
+          }
       }
   }
 
-  // The exit code then says whether any steps at all could meet those limits.
-  claim every report.render(compared, _) returned _ {
-    result == 3 or result == if compared.can_meet_limits() { 0 } else { 1 }
+  claim before export_steps(candidate) {
+    any read_tally(_) returned files {
+      any cli.read<Options>(_, _, _, _, _) returned given {
+        given.export?.design == candidate.design and candidate.is_right_for(files, given.asks_for())
+      }
+    }
   }
 
+  // The exit code then says whether the given steps meet those limits, or else whether any could.
+  claim every report.render(compared, _) returned _ {
+    result == 3 or result == if compared.should_pass() { 0 } else { 1 }
+  }
+
+  claim every export_steps(_) returned code { result == code }
   claim if io.write_stdout returned _ { result <= 1 }
   claim if io.write_stdout failed _ { result == 3 }
-  claim if read_tally failed _ { result == 2 }
+  claim if read_tally failed _ or read_steps failed _ { result == 2 }
 
   options = cli.read<Options>("padplan") catch e { return cli.report(e) }
   tally = read_tally(options.tally.path()) catch e {

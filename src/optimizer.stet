@@ -13,10 +13,10 @@
 // To meet a cap on the steps, the search charges a price in bytes for each step (Lagrangian
 // relaxation). The steps that it then finds are the cheapest of their number, and a higher price
 // gives fewer. Finding the price takes a few searches, however high the cap is.
-part proofs/optimizer, proofs/starts
+part proofs/optimizer, proofs/prices, proofs/starts
 
 import ./limits { GroupSize, StepCap }
-import ./plan { files_padded_to, gives_cover, group_of, is_cheapest_cover, padding_on }
+import ./plan { files_padded_to, gives_cover, group_of, is_cheapest_cover, padding_on, steps_used }
 import ./rounding { Boundaries, Rounding }
 import ./tally { Entry, FileSize, Tally, max_size }
 
@@ -89,11 +89,8 @@ fn Starts.best_for(edit self, prefixes: [Prefix], size: FileSize) -> Size? {
 
 // Returns the empty prefix, and then each one that has at least `min_group` files.
 fn cheapest_prefixes(tally: Tally, min_group: GroupSize, price: Price) -> List<Prefix> {
-  claim are_linked(tally, min_group, result)
-    and files_rise(result)
-    and have_best_starts(min_group, result)
-  claim result.size > 0 and are_complete(tally, min_group, result, tally.entries.size)
-  claim if min_group <= tally.files { result[result.size - 1].end == tally.entries.size }
+  require min_group <= tally.files
+  claim are_cheapest(tally, min_group, price, result)
 
   var prefixes: List<Prefix> = [
     Prefix { end: proof_only(0), cost: 0, files: 0, steps: 0, last_step: none },
@@ -101,16 +98,26 @@ fn cheapest_prefixes(tally: Tally, min_group: GroupSize, price: Price) -> List<P
   var starts = Starts {}, next_start = 0, files = 0
   for at, entry in tally.entries {
     invariant files == files_before(tally, at)
-    invariant are_linked(tally, min_group, prefixes)
-    invariant prefixes.size > 0 and prefixes[0].files == 0 and 0 <= next_start <= prefixes.size
+    invariant are_linked(tally, min_group, price, prefixes), are_consecutive(prefixes, at)
+    invariant prefixes.size > 0
+      and prefixes[0].files == 0
+      and prefixes[0].cost == 0
+      and 0 <= next_start <= prefixes.size
     invariant every prefix in prefixes { prefix.end <= at }
     invariant every start in 0..next_start { files - prefixes[start].files >= min_group }
     invariant files_rise(prefixes) and every prefix in prefixes { prefix.files <= files }
     invariant every prefix in prefixes { prefix.cost <= max_size * prefix.files + price }
     invariant starts.are_hull_of(prefixes[..next_start])
     invariant starts.asked == if at == 0 { 0 } else { tally.entries[at - 1].size }
-    invariant have_best_starts(min_group, prefixes), are_complete(tally, min_group, prefixes, at)
-    invariant if files >= min_group { prefixes[prefixes.size - 1].end == at }
+    invariant have_best_starts(min_group, price, prefixes),
+      are_complete(tally, min_group, prefixes, at)
+    invariant if files >= min_group {
+      prefixes[prefixes.size - 1].end == at
+    } else {
+      prefixes.size == 1
+    }
+
+    invariant every prefix in prefixes { prefix.steps <= prefix.end }
 
     files += entry.count
     while next_start < prefixes.size and files - prefixes[next_start].files >= min_group {
@@ -124,6 +131,7 @@ fn cheapest_prefixes(tally: Tally, min_group: GroupSize, price: Price) -> List<P
 
     previous = starts.best_for(prefixes[..next_start], entry.size) else continue
     start = prefixes[previous]
+    proof the_best_start_costs_least(prefixes, next_start, previous, files, entry.size, price)
     cost = start.cost + i128(files - start.files) * entry.size + price
     last_step = LastStep { size: entry.size, previous }
     prefixes.push(Prefix {
@@ -139,19 +147,31 @@ fn cheapest_prefixes(tally: Tally, min_group: GroupSize, price: Price) -> List<P
 }
 
 // What the search finds at one price for a step.
-data Search { price: Price, prefixes: List<Prefix> } where prefixes.size > 0
+type Search { tally: read Tally, min_group: GroupSize, price: Price, prefixes: List<Prefix> }
+  claim are_cheapest(@tally, @min_group, @price, @prefixes)
 
 fn Search.new(tally: Tally, min_group: GroupSize, price: Price) -> Search {
-  Search { price, prefixes: cheapest_prefixes(tally, min_group, price) }
+  require min_group <= tally.files
+  claim result.is_for(tally, min_group) and result.price == price
+
+  Search { tally, min_group, price, prefixes: cheapest_prefixes(tally, min_group, price) }
 }
 
 fn Search.steps(self) -> Size { @prefixes[@prefixes.size - 1].steps }
 
-fn Search.sent(self) -> i128 { @prefixes[@prefixes.size - 1].cost - @price * @steps() }
+fn Search.sent(self) -> i128 {
+  claim result >= 0
+
+  proof cost_covers_the_price(self, @prefixes.size - 1)
+  @prefixes[@prefixes.size - 1].cost - @price * @steps()
+}
 
 // The price at which both searches' steps would cost the same, or the nearest that's still to be
 // tried. Any price between theirs would be right, but bisecting could take 125 searches.
 fn price_between(cheap: Search, dear: Search) -> Price {
+  proved require cheap.price + 1 < dear.price and cheap.steps() > dear.steps()
+  claim cheap.price < result < dear.price
+
   break_even_price = (dear.sent() - cheap.sent()).floor_div(cheap.steps() - dear.steps())
   break_even_price.clamp(cheap.price + 1, dear.price - 1)
 }
@@ -160,8 +180,19 @@ fn price_between(cheap: Search, dear: Search) -> Price {
 // their prices are one byte apart, the cheaper one's steps are also as good as any at the dearer
 // price. So this follows `dear`, whose steps start earliest, until `cheap` has just enough left.
 fn read_back(cheap: Search, dear: Search, count: Size) -> Boundaries {
+  proved require can_be_joined(cheap, dear) and dear.steps() <= count <= cheap.steps()
+  claim is_cheapest_at_price(dear.tally, dear.min_group, dear.price, result, count)
+
+  proof searches_agree(cheap, dear)
+  spec last = dear.prefixes.size - 1
   var boundaries = List<FileSize>(), at = dear.prefixes.size - 1
   loop {
+    decreases at
+    invariant can_reach(cheap, dear, at, count - boundaries.size)
+    invariant steps_to(cheap, dear, at, count - boundaries.size) + boundaries.reversed()
+      == steps_to(cheap, dear, last, count)
+
+    proof the_chosen_step_is_cheapest(cheap, dear, at, count - boundaries.size)
     has_too_many = cheap.prefixes[at].steps > count - boundaries.size
     prefix = if has_too_many { dear.prefixes[at] } else { cheap.prefixes[at] }
     step = prefix.last_step else break
@@ -169,7 +200,10 @@ fn read_back(cheap: Search, dear: Search, count: Size) -> Boundaries {
     at = step.previous
   }
 
-  boundaries.reversed()
+  proof steps_rise(cheap, dear, last, count)
+  rising: Boundaries = boundaries.reversed()
+  proof steps_are_cheapest(cheap, dear, count, rising)
+  rising
 }
 
 // The steps that add the least padding, of all that put at least `min_group` files in each and are
@@ -187,7 +221,12 @@ pub fn cheapest_boundaries(
   if cheap.steps() <= cap { return read_back(cheap, cheap, cheap.steps()) }
 
   var dear = Search(tally, min_group, top_price)
+  proof the_top_price_buys_one_step(dear)
   while dear.steps() < cap {
+    decreases dear.price - cheap.price
+    invariant cheap.is_for(tally, min_group) and dear.is_for(tally, min_group)
+    invariant cheap.price < dear.price and dear.steps() <= cap < cheap.steps()
+
     if dear.price == cheap.price + 1 { return read_back(cheap, dear, cap) }
 
     search = Search(tally, min_group, price_between(cheap, dear))

@@ -151,6 +151,7 @@ pub fn fill_steps(tally: Tally, rounding: Rounding) -> List<Step> {
         and 0 <= step.padding <= max_size * step.files
     }
 
+    invariant steps.size == steps_used(tally.entries[..at], rounding)
     invariant (at == 0) == (steps.size == 0)
     invariant if at > 0 {
       steps[steps.size - 1].size == rounding.pad(tally.entries[at - 1].size)
@@ -213,6 +214,10 @@ pub spec fn Plan.is_exact_for(self, entries: [Entry], limits: Limits) -> Bool {
 pub fn Plan.new(tally: Tally, take rounding: Rounding, limits: Limits) -> Plan {
   claim identical(result.rounding, old rounding)
   claim result.is_exact_for(tally.entries, limits)
+  claim if result.verdict.is_accepted() and limits.max_steps is some(cap) {
+    result.used_steps <= cap
+  }
+
   claim result.used_steps == fill_steps(tally, result.rounding).size
   claim result.thin_steps
     == fill_steps(tally, result.rounding).count(step => step.files < limits.min_group)

@@ -143,6 +143,10 @@ pub fn render(comparison: Comparison, shown: [Candidate]) -> Text {
     candidate.is_right_for(comparison.tally, comparison.limits)
   }
 
+  proved require every candidate in shown {
+    if candidate.design is :given { comparison.given?.plan.rounding == candidate.plan.rounding }
+  }
+
   claim result.ends_with(conclusion(comparison))
 
   tally = comparison.tally

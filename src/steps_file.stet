@@ -19,14 +19,31 @@ pub fn render(boundaries: Boundaries) -> Text {
 }
 
 fn boundaries_of(rows: [Row]) -> Boundaries {
+  claim every step: FileSize {
+    result.has(step) == any row in rows { row.pad_to == step }
+  }
+
   var steps = rows.map(row => row.pad_to)
   steps.sort()
   steps.dedup()
   steps
 }
 
+// So the rows of an export give back the steps that it was made from.
+pub proof fn rising_rows_are_kept(boundaries: Boundaries) {
+  claim boundaries_of(boundaries.map(pad_to => Row { pad_to })) == boundaries
+}
+
 // The rows may be in any order, and repeat a step.
 pub fn parse(text: Str) -> Boundaries {
+  claim if succeeds {
+    any csv.decode_with<Row>(source, _, _, _) returned rows {
+      source == text and result == boundaries_of(rows)
+    }
+  }
+
+  claim every csv.decode_with<Row>(_, _, _, _) returned rows { succeeds == (rows.size > 0) }
+
   rows = records.parse<Row>(text)
   if rows.is_empty() { fail NoSteps {} }
   boundaries_of(rows)

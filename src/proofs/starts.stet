@@ -1,16 +1,18 @@
 // Why the queue of starts never drops one that could still be the best.
 part of optimizer
 
-// The part of `sent_from` that depends on the start.
+// The part of `cost_from` that depends on the start.
 spec fn line_at(start: Prefix, size: Int) -> Int {
   opaque
 
   start.cost - start.files * size
 }
 
-// Whether a step of this size is as cheap from one start as from the other, wherever it ends.
+// Whether a step of this size is as cheap from one start as from the other, wherever it ends. The
+// earlier start wins a tie.
 spec fn is_as_good(start: Prefix, other: Prefix, size: Int) -> Bool {
-  line_at(start, size) <= line_at(other, size)
+  line_at(start, size) < line_at(other, size)
+    or (line_at(start, size) == line_at(other, size) and start.files <= other.files)
 }
 
 spec fn crossing(earlier: Prefix, later: Prefix) -> Int {
@@ -119,4 +121,30 @@ proof fn the_first_is_best(starts: Starts, prefixes: [Prefix]) {
   } by {
     the_later_wins_past_the_crossing(prefixes[queue[i - 1]], prefixes[queue[i]], starts.asked)
   }
+}
+
+// The best of the first `count` starts makes the cheapest step, which costs no more than one step
+// for all.
+proof fn the_best_start_costs_least(
+  prefixes: [Prefix],
+  count: Int,
+  best: Int,
+  files: Int,
+  size: FileSize,
+  price: Price,
+) {
+  require 0 <= best < count <= prefixes.size, files_rise(prefixes), files >= 0
+  require prefixes[0].files == 0, prefixes[0].cost == 0
+  require every other in prefixes[..count] { is_as_good(prefixes[best], other, size) }
+
+  spec cost = cost_from(prefixes[best], files, size, price)
+  claim every at in 0..count {
+    cost + (if at < best { 1 } else { 0 }) <= cost_from(prefixes[at], files, size, price)
+  }
+
+  claim cost <= max_size * files + price
+
+  prove every at in 0..count { is_as_good(prefixes[best], prefixes[at], size) }
+  prove cost <= cost_from(prefixes[0], files, size, price)
+  prove files * size <= files * max_size
 }
