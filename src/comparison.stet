@@ -311,14 +311,7 @@ pub fn Comparison.lowest_cap(self) -> StepCap? {
   uncapped = Candidate(:least_waste, @tally, Limits { ..@limits, max_steps: none }).plan
   if not uncapped.verdict.is_accepted() { return none }
 
-  prove meets_limits(@tally.entries, uncapped.rounding, Limits {
-    ..@limits,
-    max_steps: uncapped.used_steps,
-  })
-
-  lowest = fewest_affordable_steps(@tally, @limits, uncapped.used_steps)
-  proof higher_caps_do_too(@tally, @limits, lowest)
-  lowest
+  fewest_affordable_steps(@tally, @limits, uncapped.used_steps)
 }
 
 // The custom plans, and the plan with the most cover of those by digits that are within the

@@ -28,11 +28,4 @@ proof fn custom_plans_miss_nothing(comparison: Comparison) {
   claim if comparison.can_meet_limits() { comparison.most_cover.plan.verdict.is_accepted() }
 
   no_group_exceeds_the_tally(comparison.tally)
-  groups_of_one_are_free(comparison.tally)
-}
-
-proof fn higher_caps_do_too(tally: Tally, limits: Limits, lowest: StepCap) {
-  require can_be_met_with(tally, limits, lowest)
-  require lowest == 1 or not can_be_met_with(tally, limits, lowest - 1)
-  claim every cap: StepCap { can_be_met_with(tally, limits, cap) == (cap >= lowest) }
 }

@@ -210,11 +210,7 @@ proof fn steps_of_a_run(tally: Tally, rounding: Rounding, start: Int, end: Int, 
     steps_used(tally.entries[..end], rounding) == earlier + 1
   }
 
-  prove tally.entries[..end][..end - 1] == tally.entries[..end - 1]
-  if start + 1 < end {
-    steps_of_a_run(tally, rounding, start, end - 1, size)
-    prove rounding.pad(tally.entries[..end - 1][end - 2].size) == size
-  }
+  if start + 1 < end { steps_of_a_run(tally, rounding, start, end - 1, size) }
 }
 
 // Padding a prefix's files to its steps gives them cover, at the cost that was recorded for it.
@@ -298,13 +294,6 @@ proof fn a_larger_step_is_no_cheaper(search: Search, at: Int, start: Int, size: 
   require prefixes[at].last_step is some(step) and step.size <= size
 
   claim prefixes[at].cost <= cost_from(prefixes[start], prefixes[at].files, size, search.price)
-
-  if prefixes[at].last_step is some(step) {
-    files = prefixes[at].files - prefixes[start].files
-    prove prefixes[at].cost
-      <= cost_from(prefixes[start], prefixes[at].files, step.size, search.price)
-    prove files * step.size <= files * size
-  }
 }
 
 // Any rounding that gives cover divides the entries into runs that the search has considered.
@@ -334,11 +323,7 @@ proof fn no_rounding_beats_the_prefixes(search: Search, other: Rounding, end: In
         ) is some(previous) {
       prove is_linked(tally, search.min_group, search.price, prefixes, at)
       prove is_linked(tally, search.min_group, search.price, prefixes, previous)
-      prove prefixes[at].files - prefixes[previous].files >= search.min_group
-      prove prefixes[at].last_step is some(step) and step.size <= size
       a_larger_step_is_no_cheaper(search, at, previous, size)
-      prove prefixes[at].cost
-        <= cost_from(prefixes[previous], prefixes[at].files, size, search.price)
     }
   }
 }

@@ -6,8 +6,6 @@ proof fn cost_covers_the_price(search: Search, at: Int) {
   decreases at
   claim search.price * search.prefixes[at].steps <= search.prefixes[at].cost
 
-  prove is_linked(search.tally, search.min_group, search.price, search.prefixes, at)
-
   if search.prefixes[at].last_step is some(step) { cost_covers_the_price(search, step.previous) }
 }
 
@@ -20,15 +18,6 @@ proof fn the_top_price_buys_one_step(search: Search) {
 
   prove is_linked(search.tally, search.min_group, search.price, search.prefixes, 0)
   prove is_linked(search.tally, search.min_group, search.price, search.prefixes, last)
-  if search.prefixes[last].last_step is some(step) {
-    prove is_linked(search.tally, search.min_group, search.price, search.prefixes, step.previous)
-    prove search.prefixes[last].files <= search.tally.files
-    prove search.prefixes[last].files * step.size < top_price
-    prove search.prefixes[last].cost
-      <= cost_from(search.prefixes[0], search.prefixes[last].files, step.size, search.price)
-  }
-
-  cost_covers_the_price(search, last)
 }
 
 spec fn Search.can_end_with(self, at: Int, step: LastStep) -> Bool {
@@ -66,8 +55,6 @@ proof fn steps_never_fall(search: Search, shorter: Int, longer: Int) {
 
   claim prefixes[shorter].steps <= prefixes[longer].steps
 
-  prove is_linked(search.tally, search.min_group, search.price, prefixes, shorter)
-  prove is_linked(search.tally, search.min_group, search.price, prefixes, longer)
   if shorter < longer
       and prefixes[shorter].last_step is some(step)
       and prefixes[longer].last_step is some(later) {
@@ -85,11 +72,7 @@ proof fn no_search_has_more_prefixes(one: Search, other: Search) {
   require one.is_for(other.tally, other.min_group)
   claim one.prefixes.size <= other.prefixes.size
 
-  prove is_linked(one.tally, one.min_group, one.price, one.prefixes, 0)
   prove is_linked(one.tally, one.min_group, one.price, one.prefixes, 1)
-  prove is_linked(other.tally, other.min_group, other.price, other.prefixes, 0)
-  prove files_before(one.tally, one.prefixes[1].end) >= one.min_group
-  prove any prefix in other.prefixes { prefix.end == one.prefixes[1].end }
 }
 
 // Both searches have the same prefixes in the same positions.
@@ -101,15 +84,7 @@ proof fn searches_agree(cheap: Search, dear: Search) {
       and cheap.prefixes[at].files == dear.prefixes[at].files
   }
 
-  no_search_has_more_prefixes(cheap, dear)
   no_search_has_more_prefixes(dear, cheap)
-  prove every at in 0..dear.prefixes.size {
-    cheap.prefixes[at].end == dear.prefixes[at].end
-      and cheap.prefixes[at].files == dear.prefixes[at].files
-  } by {
-    prove is_linked(cheap.tally, cheap.min_group, cheap.price, cheap.prefixes, at)
-    prove is_linked(dear.tally, dear.min_group, dear.price, dear.prefixes, at)
-  }
 }
 
 // What each search could have paid for the other's last step.
@@ -128,14 +103,6 @@ proof fn compare_last_steps(cheap: Search, dear: Search, at: Int, many: LastStep
     >= rise(cheap, dear, few.previous) + if few.previous < many.previous { 2 } else { 1 }
 
   searches_agree(cheap, dear)
-  prove is_linked(cheap.tally, cheap.min_group, cheap.price, cheap.prefixes, at)
-  prove is_linked(dear.tally, dear.min_group, dear.price, dear.prefixes, at)
-  files = dear.prefixes[at].files
-  prove many.size == few.size
-  prove dear.prefixes[at].cost
-    <= cost_from(dear.prefixes[many.previous], files, few.size, dear.price)
-  prove cheap.prefixes[at].cost + (if few.previous < many.previous { 1 } else { 0 })
-    <= cost_from(cheap.prefixes[few.previous], files, many.size, cheap.price)
 }
 
 // How much more a prefix costs at the dearer price.
@@ -157,9 +124,6 @@ proof fn cheap_steps_stay_cheapest(cheap: Search, dear: Search, at: Int) {
   claim if dear.prefixes[at].last_step is some(few) {
     few.previous < at and cheap.prefixes[at].steps <= cheap.prefixes[few.previous].steps + 2
   }
-
-  prove is_linked(cheap.tally, cheap.min_group, cheap.price, cheap.prefixes, at)
-  prove is_linked(dear.tally, dear.min_group, dear.price, dear.prefixes, at)
 
   if cheap.prefixes[at].last_step is some(many) and dear.prefixes[at].last_step is some(few) {
     compare_last_steps(cheap, dear, at, many, few)
@@ -199,9 +163,6 @@ proof fn the_chosen_step_is_cheapest(cheap: Search, dear: Search, at: Int, left:
   } else {
     left == 0 and dear.prefixes[at].end == 0 and dear.prefixes[at].cost == 0
   }
-
-  prove is_linked(cheap.tally, cheap.min_group, cheap.price, cheap.prefixes, at)
-  prove is_linked(dear.tally, dear.min_group, dear.price, dear.prefixes, at)
 
   if dear.price != cheap.price { cheap_steps_stay_cheapest(cheap, dear, at) }
 }

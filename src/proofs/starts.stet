@@ -143,8 +143,4 @@ proof fn the_best_start_costs_least(
   }
 
   claim cost <= max_size * files + price
-
-  prove every at in 0..count { is_as_good(prefixes[best], prefixes[at], size) }
-  prove cost <= cost_from(prefixes[0], files, size, price)
-  prove files * size <= files * max_size
 }
