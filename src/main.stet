@@ -20,8 +20,7 @@ data Options {
   header: FileSize = 0,  // the bytes that are sent with each padded file
   show: List<Design>,  // whose boundary table to print: digits-N, least-waste, most-cover or given
   export: CustomDesign?,  // whose steps to print in place of the report: least-waste or most-cover
-  // CSV with the column pad_to, to judge as the plan given, or - for standard input
-  steps: cli.FileOrDash?,
+  steps: cli.FileOrDash?,  // CSV with the column pad_to, whose steps are judged as the plan given
 }
   where export is none or show.is_empty(), "--export can't be used with --show",
     export is none or steps is none, "--export can't be used with --steps",
