@@ -14,16 +14,21 @@ The tally is a CSV file with the columns `size` (in bytes) and `count`, or `-` f
 |-|-|
 | `--ceiling` | The most overhead, which is padding plus headers, on the whole tally: a percentage of its original bytes (`12.5%`), or bytes (`4096B`) |
 | `--min-group` | The fewest files that give each other cover. A step that has some files, but fewer than this, is *thin* |
+| `--max-steps` | The most steps that a plan may have, counting those that have files. The default is no cap |
 | `--header` | The bytes that are sent with each file after it's padded. The default is 0 |
-| `--show` | A plan whose boundary table to print, in place of the usual three. It can be repeated |
+| `--show` | A plan whose boundary table to print, in place of the usual ones. It can be repeated |
+| `--export` | `least-waste` or `most-cover`, whose steps to print as CSV in place of the report |
+| `--steps` | A CSV file with the column `pad_to`, or `-` for standard input, whose steps to judge as the plan `given` |
 
 | Plan | Its steps |
 |-|-|
 | `digits-N` | The numbers whose binary digits are all 0 after the first N. `digits-1` is the powers of two |
 | `least-waste` | The custom steps that give the minimum group for the least padding |
 | `most-cover` | The custom steps whose smallest group is as large as the ceiling allows |
+| `given` | Those in the `--steps` file |
 
-A plan is *accepted* if it's within the ceiling and has no thin step. That's a statement about the
+`least-waste` and `most-cover` are chosen from the plans that are within the cap. A plan is
+*accepted* if it's within the ceiling and the cap, and has no thin step. That's a statement about the
 tally, and real traffic may fill the steps differently. The command above prints:
 
     digits-2 (thin): 298 bytes of padding, 1 file without cover
@@ -61,9 +66,57 @@ tally, and real traffic may fill the steps differently. The command above prints
 
     Accepted: least-waste, most-cover
 
-The exit code is 0 if a plan is accepted, 1 if none is, 2 for a bad option or tally, and 3 if the
-report couldn't be written. If none is accepted, the report says what would have to change, with an
-option that can be copied, such as `--ceiling 230B`.
+The exit code is 0 if a plan is accepted, 1 if none is, 2 for a bad option or file, and 3 if the
+output couldn't be written. If none is accepted, the report says what would have to change, with an
+option that can be copied, such as `--ceiling 230B` or `--max-steps 3`.
+
+## Cap, export, check
+Many steps fit one tally so closely that the next leaves some of them thin. So first cap them:
+
+    limits="--ceiling 20% --min-group 3 --header 4 --max-steps 3"
+    tmp/main examples/sizes.csv $limits
+
+The report ends with:
+
+    Plan         Steps  Smallest  Thin  Overhead     Share  Verdict
+    digits-1         2         6     0       518  23.2287%  over ceiling
+    digits-2         4         1     1       358  16.0539%  thin, too many steps
+    least-waste      3         5     0       230  10.3140%  accepted
+    most-cover       2         6     0       410  18.3857%  accepted
+
+    Accepted: least-waste, most-cover
+
+Then export the plan that you choose. If it isn't accepted, this prints no steps, gives the verdict
+on standard error and exits with 1.
+
+    tmp/main examples/sizes.csv $limits --export least-waste > tmp/steps.csv
+
+The file holds:
+
+    pad_to
+    100
+    130
+    250
+
+Later, check the steps in use on another tally:
+
+    tmp/main examples/next-month.csv $limits --steps tmp/steps.csv --show given
+
+Here one file has outgrown the last step, so the report begins with:
+
+    given (thin, too many steps): 362 bytes of padding, 1 file without cover
+    From  Pad to  Files  Padding
+       0     100      3       15
+     101     130      7       95
+     131     250      4       40
+     257     512      1      212  thin
+    Larger sizes round up to a power of two.
+
+With `--steps`, the exit code is 0 if `given` is accepted and 1 if it isn't, whatever the other
+plans' verdicts, so a script can watch it.
+
+With a cap of 100, 20,000 different sizes take up to about a second, and a million rows take about
+half a minute.
 
 ## What's proved
 These hold for every tally and all limits, in any run that doesn't crash or run out of memory.
@@ -73,22 +126,31 @@ These hold for every tally and all limits, in any run that doesn't crash or run 
 - **The tally.** All the text that's read goes to the CSV library, and the plans are made for just
   the files in the rows that it returns. Those rows are only refused if they have no files, or 2^63
   or more.
-- **Acceptance.** A plan is accepted exactly when it meets both the ceiling and the minimum group on
-  the tally. The `Accepted:` line names just the compared plans that do, and no two share a name.
-- **The plans are what their names say.** `digits-N` rounds to N leading digits. `least-waste` gives
+- **The steps file.** All of its text goes to the CSV library too, and `given` has just the steps in
+  the rows that it returns. Those rows are only refused if there are none.
+- **Acceptance.** A plan is accepted exactly when it meets the ceiling, the minimum group and the cap
+  on the tally. So none that's accepted has more steps than the cap. The `Accepted:` line names just
+  the compared plans that are, and no two share a name.
+- **The plans are what their names say.** `digits-N` rounds to N leading digits. `least-waste` and
+  `most-cover` are within the cap, and are compared here with all steps that are. `least-waste` gives
   the minimum group if the tally has that many files, and no steps give it for less padding. No
   steps within the ceiling have a larger smallest group than `most-cover`, or the same one for less
-  padding.
-- **No solution is missed.** If any steps at all could meet both limits, both custom plans are
-  accepted. The search always ends.
+  padding. If `most-cover` is over the ceiling, no steps add less padding.
+- **No solution is missed.** If any steps at all could meet all three limits, `least-waste` and
+  `most-cover` are both accepted. The search for them always ends.
+- **Export.** The named plan is exported exactly when it's accepted. If its steps come back as the
+  rows of a steps file, with the same tally and limits, `given` pads every size in the same way, and
+  has the same figures and verdict. Writing those rows as text and reading them is only tested.
 - **The figures are exact.** For a plan, those are its padding and overhead in bytes, its number of
   steps, its smallest group, its thin steps and its files without cover. For a step, they're its
   files and its padding, and the sizes from `From` to `Pad to` are just those that are padded to it.
-- **The advice is exact.** The ceiling that it names is the lowest that gives an accepted plan, and
-  the minimum group is the largest, with the other options left as they are. The report spells out
-  each as an option, and `--ceiling` reads any such ceiling back as the same number.
-- **The exit code.** Once the options and the tally are read, it's 0 if any steps could meet both
-  limits and 1 if none could, or 3 if the report couldn't be written. A refused tally gives 2.
+- **The advice is exact.** The ceiling and the cap that it names are the lowest that give an accepted
+  plan, and the minimum group is the largest, each with the other options left as they are. The
+  report spells out each as an option, and `--ceiling` reads any such ceiling back as the same
+  number.
+- **The exit code.** Once the options and the files are read, it's 0 if any steps could meet the
+  limits and 1 if none could. With `--steps` or `--export`, it's 0 or 1 by that plan's verdict
+  alone. It's 3 if the output couldn't be written, and 2 for a refused tally or steps file.
 - **Nothing overflows.** In padplan's own code, every total fits and every index is in range.
 
 The proofs start from the rows and options as they were parsed. Apart from the `Accepted:` line and
@@ -96,17 +158,20 @@ the advised options, they end at the numbers that the report is given, and not a
 `stet prove --list-claims` lists the claims, and most of their lemmas are in src/proofs/.
 
 ## What's only tested
-- Parsing the CSV and the options, which of them are refused as malformed, and the exit code for a
-  bad option.
-- That each figure and plan name is printed in its place, and the figures that aren't listed above,
-  such as the share. test/large.py recounts printed reports on a million rows, on the largest
-  numbers and on 300 small tallies. Another test follows the printed advice on drawn tallies, and
-  tries one byte less and one file more.
+- Parsing the CSV and the options, which of them are refused as malformed or as clashing, and the
+  exit code for a bad option.
+- That each figure, verdict and plan name is printed in its place, and the figures that aren't listed
+  above, such as the share. test/large.py recounts printed reports on a million rows, on the largest
+  numbers and on 300 small tallies, with and without a cap and given steps. Other tests follow the
+  printed advice on drawn tallies, and try one byte less, one file more and one step fewer.
+- The text of an export, and that it's read back as the same rows.
+- Which of several equally cheap plans is chosen, and how long the search takes.
 - Which `digits-N` plans are compared, and which tables are shown.
 - That the bit formula by which the claims define "N leading digits" agrees with written binary.
-- That the command doesn't crash inside a library, or on its two explicit checks: that a million
-  isn't 0, and that a plan has a step. Either would stop it, and not give a wrong plan.
+- That the command doesn't crash inside a library, or on two explicit checks: that a million isn't 0,
+  and that a plan has a step. Either would stop it, and not give a wrong plan. Its other two checks,
+  that `given` has steps and that an exported plan is custom, are proved to pass.
 
 As a check on the claims themselves, the custom plans are compared with an exhaustive search at
-sizes up to 2^62 and counts up to 2^60, with both kinds of ceiling, and with a plain quadratic
-search on longer tallies.
+sizes up to 2^62 and counts up to 2^60, with both kinds of ceiling, with and without a cap. On
+longer tallies they're compared with plain searches, at every cap.
