@@ -1,7 +1,11 @@
 # Notes
 
 ## Open questions
-None. The owner has settled the earlier four, and they're the first lines under "Other rules".
+1. What about a file in the tally that's over the upload limit, with its header, before any padding?
+   The ticket sends every size that would round past the highest step to that step, but that would
+   shrink this file, against rule 1. The server would refuse it under any plan, so for now the tally
+   is refused, with exit code 2 and the size of its largest file. The alternatives are to report
+   such files unpadded, or to leave them out of the figures, which rule 5 would have to allow.
 
 ## Rules that must always hold
 1. A padded size is never smaller than the original.
@@ -14,14 +18,22 @@ None. The owner has settled the earlier four, and they're the first lines under 
 7. No accepted plan has more steps than my cap.
 8. Exported steps, given back with the same tally and limits, pad every size just as that plan did,
    and are accepted with the same figures.
+9. Padding never takes an upload, with its header, past my upload limit.
+10. The figures, verdicts and advice are exact for the sizes that will really be sent.
 
 ## Other rules
 - Headers count against the ceiling, and a percentage is of the original bytes alone.
 - A header is added after rounding. For a messenger that rounds the two together, add the header to
   each size in the tally, and leave out `--header`.
-- Sizes above the last custom or given step go to the next power of two.
+- Sizes above the last custom or given step go to the next power of two, or to the highest step if
+  that's lower.
 - No file skips a step that could hold it, even where that would be cheaper.
-- A size or a header is 0 to 2^62 bytes, and a tally has 1 to 2^63 - 1 files. Others are refused.
+- A size, a header or an upload limit is 0 to 2^62 bytes, and a tally has 1 to 2^63 - 1 files. Others
+  are refused.
+- An upload limit that's less than the header is refused. So is a tally with a file above the highest
+  step, even with `--export` or `--steps`. A row with a count of 0, or a given step, may be above it.
+- The highest step is listed, counted and judged like any other, if it has files. An export doesn't
+  add it. Under an upload limit, the sentence below each boundary table names it.
 - A tally's rows may be in any order, repeat a size or have a count of 0.
 - A tally is UTF-8, and has exactly one `size` and one `count` column. Other columns are ignored,
   even if they share a name.
