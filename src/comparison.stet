@@ -62,16 +62,16 @@ pub data Candidate { design: Design, plan: Plan }
 // The candidate's figures are exact, and its rounding is the one that its design's name promises.
 pub spec fn Candidate.is_right_for(self, tally: Tally, limits: Limits) -> Bool {
   @plan.is_exact_for(tally.entries, limits) and match @design {
-    :digits(digits) => @plan.rounding == :leading_digits(digits)
-    :least_waste => @plan.rounding is :custom(_)
+    :digits(digits) => @plan.rounding.scale == :leading_digits(digits)
+    :least_waste => @plan.rounding.scale is :custom(_)
       and is_cheapest_cover(
         tally.entries,
         @plan.rounding,
         min(limits.min_group, tally.files),
         limits.max_steps,
       )
-    :most_cover => @plan.rounding is :custom(_) and has_most_cover(@plan, tally, limits)
-    :given => @plan.rounding is :custom(_)
+    :most_cover => @plan.rounding.scale is :custom(_) and has_most_cover(@plan, tally, limits)
+    :given => @plan.rounding.scale is :custom(_)
   }
 }
 
@@ -88,8 +88,8 @@ spec fn has_most_cover(plan: Plan, tally: Tally, limits: Limits) -> Bool {
 fn cheapest_plan(tally: Tally, limits: Limits, group: GroupSize) -> Plan {
   require group <= tally.files
   claim result.is_exact_for(tally.entries, limits)
-    and result == Plan(tally, result.rounding, limits)
-  claim result.rounding is :custom(_)
+    and result == Plan(tally, result.rounding.scale, limits)
+  claim result.rounding.scale is :custom(_)
     and is_cheapest_cover(tally.entries, result.rounding, group, limits.max_steps)
   claim result.verdict.is_within_ceiling == is_within_reach(tally.entries, limits, group)
 
@@ -116,11 +116,14 @@ pub fn Candidate.new(
   given: Boundaries? = none,
 ) -> Candidate {
   proved require design is not :given or given is not none
-  claim if design is :given and given is some(steps) { result.plan.rounding == :custom(steps) }
+  claim if design is :given and given is some(steps) {
+    result.plan.rounding.scale == :custom(steps)
+  }
+
   claim result.plan.verdict.is_accepted()
     == meets_limits(tally.entries, result.plan.rounding, limits)
   claim result.is_right_for(tally, limits) and result.design == design
-  claim result.plan == Plan(tally, result.plan.rounding, limits)
+  claim result.plan == Plan(tally, result.plan.rounding.scale, limits)
 
   proof groups_of_one_are_free(tally)
   plan = match design {
@@ -136,7 +139,8 @@ pub fn Candidate.new(
 // So steps that are exported and given back have the same padding, figures and verdict.
 pub proof fn a_custom_plan_can_be_given_back(custom: CustomDesign, tally: Tally, limits: Limits) {
   spec plan = Candidate(custom.design, tally, limits).plan
-  claim plan.rounding is :custom(steps) and Candidate(:given, tally, limits, steps).plan == plan
+  claim plan.rounding.scale is :custom(steps)
+    and Candidate(:given, tally, limits, steps).plan == plan
 }
 
 spec fn are_by_digits(candidates: [Candidate], tally: Tally, limits: Limits) -> Bool {
@@ -201,7 +205,7 @@ pub fn Comparison.new(tally: Tally, limits: Limits, given: Boundaries? = none) -
 // The plan called `given` has just these steps, and there's no such plan if there are none.
 pub spec fn Comparison.has_given(self, steps: Boundaries?) -> Bool {
   candidate = @given else return steps is none
-  steps is some(boundaries) and candidate.plan.rounding == :custom(boundaries)
+  steps is some(boundaries) and candidate.plan.rounding.scale == :custom(boundaries)
 }
 
 fn Comparison.custom(self) -> List<Candidate> {

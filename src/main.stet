@@ -86,12 +86,12 @@ fn read_steps(path: Path?) -> Boundaries {
 }
 
 fn export_steps(candidate: Candidate) -> u8 {
-  proved require candidate.plan.rounding is :custom(_)
+  proved require candidate.plan.rounding.scale is :custom(_)
 
   // Only an accepted plan is printed, and with just its own steps.
   claim before io.write_stdout(output) {
     candidate.plan.verdict.is_accepted() and any steps_file.render(steps) returned text {
-      output == text.bytes and candidate.plan.rounding == :custom(steps)
+      output == text.bytes and candidate.plan.rounding.scale == :custom(steps)
     }
   }
 
@@ -105,7 +105,7 @@ fn export_steps(candidate: Candidate) -> u8 {
     return io.report(not_accepted, "padplan: {system.unquoted_line(message)}")
   }
 
-  :custom(boundaries) = candidate.plan.rounding else panic("only custom plans are exported")
+  :custom(boundaries) = candidate.plan.rounding.scale else panic("only custom plans are exported")
   io.write_stdout(steps_file.render(boundaries)) catch e {
     return io.report(lost_output, "padplan: the steps are incomplete: {e}")
   }

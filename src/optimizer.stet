@@ -214,7 +214,7 @@ pub fn cheapest_boundaries(
   max_steps: StepCap? = none,
 ) -> Boundaries {
   require min_group <= tally.files
-  claim is_cheapest_cover(tally.entries, :custom(result), min_group, max_steps)
+  claim is_cheapest_cover(tally.entries, rounding_to(result), min_group, max_steps)
 
   var cheap = Search(tally, min_group, 0)
   cap = max_steps else cheap.steps()

@@ -2,7 +2,7 @@
 part proofs/plan
 
 import ./limits { Limits, StepCap }
-import ./rounding { Rounding, padding_again_changes_nothing, padding_keeps_order }
+import ./rounding { Rounding, Scale, padding_again_changes_nothing, padding_keeps_order }
 import ./tally { Entry, FileCount, FileSize, Tally, max_size }
 
 // The files that are padded to one size, and the bytes that are added to them in all.
@@ -211,8 +211,8 @@ pub spec fn Plan.is_exact_for(self, entries: [Entry], limits: Limits) -> Bool {
     and @exposed_files == files_without_cover(entries, @rounding, limits.min_group)
 }
 
-pub fn Plan.new(tally: Tally, take rounding: Rounding, limits: Limits) -> Plan {
-  claim identical(result.rounding, old rounding)
+pub fn Plan.new(tally: Tally, take scale: Scale, limits: Limits) -> Plan {
+  claim identical(result.rounding.scale, old scale)
   claim result.is_exact_for(tally.entries, limits)
   claim if result.verdict.is_accepted() and limits.max_steps is some(cap) {
     result.used_steps <= cap
@@ -222,6 +222,7 @@ pub fn Plan.new(tally: Tally, take rounding: Rounding, limits: Limits) -> Plan {
   claim result.thin_steps
     == fill_steps(tally, result.rounding).count(step => step.files < limits.min_group)
 
+  rounding = Rounding { scale }
   steps = fill_steps(tally, rounding)
   proof padding_is_bounded(tally.entries, rounding)
   padding = total_padding(steps)

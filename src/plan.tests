@@ -41,7 +41,7 @@ test "agrees with padding one file at a time" (
   min_group: SmallCount,
   max_steps: SmallCap?,
 ) {
-  rounding = each(Rounding.leading_digits(1), :leading_digits(3), :custom([0, 10, 45]))
+  scale = each(Scale.leading_digits(1), :leading_digits(3), :custom([0, 10, 45]))
   limits = Limits {
     header,
     ceiling: :percent(Percent.units(Int(percent) * 10_000)),
@@ -49,10 +49,10 @@ test "agrees with padding one file at a time" (
     max_steps,
   }
 
-  plan = Plan(generated_tally(rows), rounding, limits)
+  plan = Plan(generated_tally(rows), scale, limits)
 
   files = files_in(rows)
-  sent = files.map(size => rounding.pad(size) + header)
+  sent = files.map(size => Rounding { scale }.pad(size) + header)
   overhead = sent.sum() - files.sum()
   groups = sent.map(length => sent.count(other => other == length))
   expect plan.overhead == overhead

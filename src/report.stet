@@ -109,7 +109,7 @@ fn conclusion(comparison: Comparison) -> Text {
 
 // Says how to pad the sizes that a boundary table leaves out.
 fn rule_for_other_sizes(rounding: Rounding) -> Text {
-  match rounding {
+  match rounding.scale {
     :leading_digits(digits) =>
       "Other sizes also round up to {digits.with_noun("leading binary digit")}."
     :custom(_) => "Larger sizes round up to a power of two."

@@ -6,7 +6,10 @@ pub type Digits = Int where 1 <= it <= 63
 
 pub type Boundaries = List<FileSize> where every i in 1..it.size { it[i - 1] < it[i] }
 
-pub type Rounding = leading_digits(Digits) | custom(Boundaries)
+// A plan's own steps, before an upload limit cuts them short.
+pub type Scale = leading_digits(Digits) | custom(Boundaries)
+
+pub data Rounding { scale: Scale, highest_step: FileSize? = none }
 
 // Whether a number's binary digits are all 0 after the first `digits`.
 fn has_digits(size: FileSize, digits: Digits) -> Bool {
@@ -34,9 +37,9 @@ spec fn is_next_with_digits(step: FileSize, size: FileSize, digits: Digits) -> B
   }
 }
 
-// The step to which a file of this size is padded. Above the last custom step, that's the next
-// power of two.
-pub fn Rounding.pad(self, size: FileSize) -> FileSize {
+// The lowest step that can hold this size. Above the last custom step, that's the next power of
+// two.
+fn Scale.round_up(self, size: FileSize) -> FileSize {
   claim never panics
   claim result >= size
   claim if self is :custom(boundaries) {
@@ -65,6 +68,23 @@ pub fn Rounding.pad(self, size: FileSize) -> FileSize {
         else keep_leading_digits(size, 1)
     }
   }
+}
+
+// The size to which a file is padded. One that's already above the highest step is left as it is,
+// since padding never shrinks a file.
+pub fn Rounding.pad(self, size: FileSize) -> FileSize {
+  claim never panics
+  claim result >= size
+  claim if @highest_step is some(highest) and size <= highest { result <= highest }
+  claim if @highest_step is some(highest) and @scale.round_up(size) > highest {
+    result == highest or result == size > highest
+  } else {
+    result == @scale.round_up(size)
+  }
+
+  step = @scale.round_up(size)
+  highest = @highest_step else return step
+  if size > highest { size } else { min(step, highest) }
 }
 
 // The smallest size that's padded to this step.

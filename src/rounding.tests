@@ -1,7 +1,7 @@
 import ./tally { max_size }
 
 test "three leading digits" {
-  rounding = Rounding.leading_digits(3)
+  rounding = Rounding { scale: :leading_digits(3) }
   sizes: List<FileSize> = [0, 1, 7, 8, 9, 15, 896, 897, 1025]
   expect sizes.map(size => rounding.pad(size)) == [0, 1, 7, 8, 10, 16, 896, 1024, 1280]
 }
@@ -33,13 +33,34 @@ test "the largest sizes stay in range" {
 }
 
 test "custom steps, and powers of two above them" {
-  rounding = Rounding.custom([100, 130, 250])
+  rounding = Rounding { scale: :custom([100, 130, 250]) }
   sizes: List<FileSize> = [0, 100, 101, 130, 131, 250, 251, 257]
   expect sizes.map(size => rounding.pad(size)) == [100, 100, 130, 130, 250, 250, 256, 512]
 }
 
-test "a step starts just after the one below it" (size: FileSize, digits: Digits) {
-  rounding = each(Rounding.leading_digits(digits), :custom([0, 5, 6, 100]))
+fn padded(scale: Scale, highest_step: FileSize, sizes: [FileSize]) -> List<FileSize> {
+  sizes.map(size => Rounding { scale, highest_step }.pad(size))
+}
+
+test "a size that would round past the highest step goes to that step" {
+  expect padded(:leading_digits(1), 250, [0, 128, 129, 250]) == [0, 128, 250, 250]
+  expect padded(:custom([120, 1000]), 260, [120, 121, 260]) == [120, 260, 260]
+  expect padded(:custom([250]), 400, [250, 251, 257, 400]) == [250, 256, 400, 400]
+  expect padded(:custom([250]), 0, [0]) == [0]
+}
+
+test "a size that's already above the highest step is neither padded nor shrunk" {
+  scale = each(Scale.leading_digits(1), :custom([120]), :custom([1000]))
+  expect padded(scale, 250, [251, 300, max_size]) == [251, 300, max_size]
+}
+
+test "a step starts just after the one below it" (
+  size: FileSize,
+  digits: Digits,
+  highest: FileSize,
+) {
+  scale = each(Scale.leading_digits(digits), :custom([0, 5, 6, 100]))
+  rounding = Rounding { scale, highest_step: each(none, size, highest) }
   step = rounding.pad(size)
   start = rounding.start_of(step)
   expect rounding.pad(start) == step

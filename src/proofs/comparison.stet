@@ -13,14 +13,15 @@ proof fn groups_of_one_are_free(tally: Tally) {
   }
 
   sizes: Boundaries = tally.entries.map(entry => entry.size)
-  exact = Rounding.custom(sizes)
+  exact = Rounding { scale: :custom(sizes) }
   prove gives_cover(tally.entries, exact, 1) and padding_on(tally.entries, exact) == 0
 }
 
 proof fn all_digits_are_free(tally: Tally) {
-  claim padding_on(tally.entries, :leading_digits(63)) == 0
+  spec rounding = Rounding { scale: :leading_digits(63) }
+  claim padding_on(tally.entries, rounding) == 0
 
-  prove every entry in tally.entries { Rounding.leading_digits(63).pad(entry.size) == entry.size }
+  prove every entry in tally.entries { rounding.pad(entry.size) == entry.size }
 }
 
 proof fn custom_plans_miss_nothing(comparison: Comparison) {

@@ -1,6 +1,10 @@
 // Why the optimizer's steps give the minimum group, and no others give it for less.
 part of optimizer
 
+pub spec fn rounding_to(boundaries: Boundaries) -> Rounding {
+  Rounding { scale: :custom(boundaries) }
+}
+
 spec fn files_before(tally: Tally, end: Int) -> Int {
   require 0 <= end <= tally.entries.size
 
@@ -154,7 +158,7 @@ proof fn last_step_is_a_run(
     step.previous < at
       and is_run(
         tally,
-        :custom(boundaries),
+        rounding_to(boundaries),
         prefixes[step.previous].end,
         prefixes[at].end,
         step.size,
@@ -168,7 +172,7 @@ proof fn last_step_is_a_run(
     steps_rise(cheap, dear, step.previous, left - 1)
 
     prove every i in start..end {
-      Rounding.custom(boundaries).pad(tally.entries[i].size) == step.size
+      rounding_to(boundaries).pad(tally.entries[i].size) == step.size
     } by {
       pads_to_next_boundary(boundaries, left - 1, tally.entries[i].size)
     }
@@ -177,7 +181,7 @@ proof fn last_step_is_a_run(
 
 proof fn pads_to_next_boundary(boundaries: Boundaries, at: Int, size: FileSize) {
   require 0 <= at < boundaries.size, size <= boundaries[at], at == 0 or boundaries[at - 1] < size
-  claim Rounding.custom(boundaries).pad(size) == boundaries[at]
+  claim rounding_to(boundaries).pad(size) == boundaries[at]
 }
 
 proof fn a_run_shares_a_group(tally: Tally, rounding: Rounding, start: Int, end: Int, size: Int) {
@@ -226,11 +230,12 @@ proof fn steps_give_cover(cheap: Search, dear: Search, at: Int, left: Int, bound
 
   claim end <= tally.entries.size
   claim every i in 0..end {
-    group_of(tally.entries, :custom(boundaries), tally.entries[i]) >= dear.min_group
+    group_of(tally.entries, rounding_to(boundaries), tally.entries[i]) >= dear.min_group
   }
 
-  claim steps_used(tally.entries[..end], :custom(boundaries)) <= left
-  claim dear.prefixes[at].cost == sent_before(tally, :custom(boundaries), end) + dear.price * left
+  claim steps_used(tally.entries[..end], rounding_to(boundaries)) <= left
+  claim dear.prefixes[at].cost
+    == sent_before(tally, rounding_to(boundaries), end) + dear.price * left
 
   the_chosen_step_is_cheapest(cheap, dear, at, left)
   prove is_linked(tally, dear.min_group, dear.price, dear.prefixes, at)
@@ -239,9 +244,9 @@ proof fn steps_give_cover(cheap: Search, dear: Search, at: Int, left: Int, bound
     steps_give_cover(cheap, dear, step.previous, left - 1, boundaries)
     last_step_is_a_run(cheap, dear, at, left, boundaries)
     start = dear.prefixes[step.previous].end
-    a_run_shares_a_group(tally, :custom(boundaries), start, end, step.size)
-    cost_of_a_run(tally, :custom(boundaries), start, end, step.size)
-    steps_of_a_run(tally, :custom(boundaries), start, end, step.size)
+    a_run_shares_a_group(tally, rounding_to(boundaries), start, end, step.size)
+    cost_of_a_run(tally, rounding_to(boundaries), start, end, step.size)
+    steps_of_a_run(tally, rounding_to(boundaries), start, end, step.size)
   }
 }
 
@@ -337,7 +342,7 @@ spec fn is_cheapest_at_price(
   boundaries: Boundaries,
   count: Int,
 ) -> Bool {
-  rounding = Rounding.custom(boundaries)
+  rounding = rounding_to(boundaries)
   gives_cover(tally.entries, rounding, min_group)
     and steps_used(tally.entries, rounding) <= count
     and every other: Rounding {
@@ -362,7 +367,7 @@ proof fn steps_are_cheapest(cheap: Search, dear: Search, count: Int, boundaries:
   prove every other: Rounding {
     if gives_cover(tally.entries, other, dear.min_group)
         and (dear.price == 0 or steps_used(tally.entries, other) <= count) {
-      padding_on(tally.entries, :custom(boundaries)) <= padding_on(tally.entries, other)
+      padding_on(tally.entries, rounding_to(boundaries)) <= padding_on(tally.entries, other)
     }
   } by {
     no_rounding_beats_the_prefixes(dear, other, tally.entries.size)
