@@ -2,7 +2,8 @@ import random
 import ./exhaustive { Rows, all_outcomes }
 import ./limits { Percent }
 import ./samples {
-  SmallCap, SmallCount, SmallRows, generated_tally, plain_rows, small_tally, tally_of,
+  SmallCap, SmallCount, SmallRows, SmallSize, generated_tally, limit_above, plain_rows, small_tally,
+  tally_of,
 }
 import ./tally { Entry, max_size }
 
@@ -83,6 +84,27 @@ test "the custom plans are the best that there are" (
   expect_best_plans(plain_rows(rows), Limits { ..limits, max_steps: cap })
 }
 
+test "an upload limit leaves the custom plans their steps, and no others do better" (
+  rows: SmallRows,
+  header: SmallSize,
+  ceiling: u16,
+  min_group: SmallCount,
+  max_steps: SmallCap?,
+  room: SmallSize,
+) {
+  unlimited = Limits { header, ceiling: :bytes(ceiling), min_group, max_steps }
+  limits = Limits { ..unlimited, upload_limit: limit_above(rows, header, each(0, room)) }
+  expect_best_plans(plain_rows(rows), limits)
+
+  tally = generated_tally(rows)
+  for design in [Design.least_waste, :most_cover] {
+    expect Candidate(design, tally, limits).plan.rounding == Rounding {
+      scale: Candidate(design, tally, unlimited).plan.rounding.scale,
+      highest_step: limits.highest_step(),
+    }
+  }
+}
+
 // Numbers of every length up to `bits` are equally likely, and so is every distance from the top.
 fn wide_number(edit rng: random.Rng, bits: Int) -> Int {
   distance = rng.below(1 << rng.below(bits + 1))
@@ -119,9 +141,11 @@ test "no number of digits that's left out would be accepted and save a byte" (
   ceiling: u8,
   min_group: SmallCount,
   max_steps: SmallCap?,
+  room: SmallSize?,
 ) {
   tally = generated_tally(rows)
-  limits = Limits { header: 0, ceiling: :bytes(ceiling), min_group, max_steps }
+  upload_limit = limit_above(rows, 0, room)
+  limits = Limits { header: 0, ceiling: :bytes(ceiling), min_group, max_steps, upload_limit }
   listed = digit_candidates(tally, limits)
   for digits in listed.size + 1..=8 {
     plan = Plan(tally, :leading_digits(digits), limits)

@@ -10,7 +10,11 @@ pub data Limits {
   ceiling: Ceiling,
   min_group: GroupSize,
   max_steps: StepCap? = none,
-}
+  upload_limit: FileSize? = none,
+} where header <= (upload_limit else header)
+
+// The upload limit counts the header, so this is the most that a file can be padded to.
+pub fn Limits.highest_step(self) -> FileSize? { (try @upload_limit) - @header }
 
 pub type Percent = Decimal(4)
 

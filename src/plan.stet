@@ -222,7 +222,7 @@ pub fn Plan.new(tally: Tally, take scale: Scale, limits: Limits) -> Plan {
   claim result.thin_steps
     == fill_steps(tally, result.rounding).count(step => step.files < limits.min_group)
 
-  rounding = Rounding { scale }
+  rounding = Rounding { scale, highest_step: limits.highest_step() }
   steps = fill_steps(tally, rounding)
   proof padding_is_bounded(tally.entries, rounding)
   padding = total_padding(steps)

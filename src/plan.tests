@@ -1,6 +1,7 @@
 import ./limits { GroupSize, Percent }
 import ./samples {
-  SmallCap, SmallCount, SmallRows, SmallSize, files_in, generated_tally, small_tally, tally_of,
+  SmallCap, SmallCount, SmallRows, SmallSize, files_in, generated_tally, limit_above, small_tally,
+  tally_of,
 }
 import ./tally { max_size }
 
@@ -34,12 +35,21 @@ test "only the steps that have files count against the cap, whose fault comes la
   expect three_steps(229, 6, 2).verdict.label() == "over ceiling, thin, too many steps"
 }
 
+test "the highest step is measured and judged like any other" {
+  limits = Limits { header: 4, ceiling: :bytes(482), min_group: 6, max_steps: 2, upload_limit: 254 }
+  plan = Plan(small_tally(), :custom([128]), limits)
+  expect fill_steps(small_tally(), plan.rounding)
+    == [Step { size: 128, files: 9, padding: 202 }, Step { size: 250, files: 6, padding: 220 }]
+  expect plan.overhead == 482 and plan.verdict.is_accepted()
+}
+
 test "agrees with padding one file at a time" (
   rows: SmallRows,
   header: SmallSize,
   percent: u8,
   min_group: SmallCount,
   max_steps: SmallCap?,
+  room: SmallSize?,
 ) {
   scale = each(Scale.leading_digits(1), :leading_digits(3), :custom([0, 10, 45]))
   limits = Limits {
@@ -47,12 +57,14 @@ test "agrees with padding one file at a time" (
     ceiling: :percent(Percent.units(Int(percent) * 10_000)),
     min_group,
     max_steps,
+    upload_limit: limit_above(rows, header, room),
   }
 
   plan = Plan(generated_tally(rows), scale, limits)
 
   files = files_in(rows)
-  sent = files.map(size => Rounding { scale }.pad(size) + header)
+  unlimited = files.map(size => Rounding { scale }.pad(size) + header)
+  sent = unlimited.map(length => min(length, limits.upload_limit else length))
   overhead = sent.sum() - files.sum()
   groups = sent.map(length => sent.count(other => other == length))
   expect plan.overhead == overhead

@@ -30,6 +30,11 @@ pub fn files_in(rows: SmallRows) -> List<SmallSize> {
   rows.flat_map(((size, count)) => List.filled(count, size))
 }
 
+// An upload limit that leaves `room` bytes above the largest file and its header.
+pub fn limit_above(rows: SmallRows, header: SmallSize, room: SmallSize?) -> FileSize? {
+  (try files_in(rows).max()) + header + try room
+}
+
 // These reach the largest size, and eight of the largest counts nearly fill a tally.
 pub type WideCount = Int where 1 <= it < 1 << 60
 pub type WideRows = List<(FileSize, WideCount)> where 1 <= it.size <= 8
