@@ -18,11 +18,13 @@ data Options {
   min_group: GroupSize,  // the fewest files that give each other cover
   max_steps: StepCap?,  // the most steps that a plan may have
   header: FileSize = 0,  // the bytes that are sent with each padded file
+  upload_limit: FileSize?,  // the most bytes that a padded file and its header may come to
   show: List<Design>,  // whose boundary table to print: digits-N, least-waste, most-cover or given
   export: CustomDesign?,  // whose steps to print in place of the report: least-waste or most-cover
   steps: cli.FileOrDash?,  // CSV with the column pad_to, whose steps are judged as the plan given
 }
-  where export is none or show.is_empty(), "--export can't be used with --show",
+  where header <= (upload_limit else header), "--upload-limit can't be less than --header",
+    export is none or show.is_empty(), "--export can't be used with --show",
     export is none or steps is none, "--export can't be used with --steps",
     steps is not none or not show.has(:given), "--show given needs --steps",
     tally.file() is not none or steps is none or steps?.file() is not none,
@@ -34,13 +36,20 @@ Options is cli.Cli {
   min_group as "--min-group FILES",
   max_steps as "--max-steps N",
   header as "--header BYTES",
+  upload_limit as "--upload-limit BYTES",
   show as "--show PLAN",
   export as "--export PLAN",
   steps as "--steps FILE"
 }
 
 spec fn Options.asks_for(self) -> Limits {
-  Limits { header: @header, ceiling: @ceiling, min_group: @min_group, max_steps: @max_steps }
+  Limits {
+    header: @header,
+    ceiling: @ceiling,
+    min_group: @min_group,
+    max_steps: @max_steps,
+    upload_limit: @upload_limit,
+  }
 }
 
 const not_accepted: u8 = 1
@@ -180,6 +189,7 @@ fn main() -> u8 {
     ceiling: options.ceiling,
     min_group: options.min_group,
     max_steps: options.max_steps,
+    upload_limit: options.upload_limit,
   }
 
   if options.export is some(custom) { return export_steps(Candidate(custom.design, tally, limits)) }

@@ -29,12 +29,13 @@ fn inputs(tally: Tally, limits: Limits) -> Text {
   }
 
   cap_line = if limits.max_steps is some(cap) { "Most steps:     {number(cap)}\n" } else { "" }
+  upload_line = limits.upload_limit.map(bytes => "Upload limit:   {byte_count(bytes)}\n") else ""
   """
     Tally:          {file_count(tally.files)}, {byte_count(tally.bytes())}
     Headers:        {byte_count(limits.header)} each, {number(all_headers)} in all
     Ceiling:        {ceiling} of padding and headers
     Minimum group:  {file_count(limits.min_group)}
-    {cap_line}
+    {cap_line}{upload_line}
     """
 }
 
@@ -109,10 +110,11 @@ fn conclusion(comparison: Comparison) -> Text {
 
 // Says how to pad the sizes that a boundary table leaves out.
 fn rule_for_other_sizes(rounding: Rounding) -> Text {
+  ending = rounding.highest_step.map(step => ", but not past {number(step)}.") else "."
   match rounding.scale {
     :leading_digits(digits) =>
-      "Other sizes also round up to {digits.with_noun("leading binary digit")}."
-    :custom(_) => "Larger sizes round up to a power of two."
+      "Other sizes also round up to {digits.with_noun("leading binary digit")}{ending}"
+    :custom(_) => "Larger sizes round up to a power of two{ending}"
   }
 }
 
