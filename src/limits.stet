@@ -1,6 +1,6 @@
 // What the volunteers ask of a plan.
 import big { Integer }
-import ./tally { FileSize }
+import ./tally { Entry, FileSize }
 
 pub type GroupSize = Int where 1 <= it
 pub type StepCap = Int where 1 <= it
@@ -15,6 +15,15 @@ pub data Limits {
 
 // The upload limit counts the header, so this is the most that a file can be padded to.
 pub fn Limits.highest_step(self) -> FileSize? { (try @upload_limit) - @header }
+
+pub spec fn Limits.can_upload(self, size: Int) -> Bool {
+  if @upload_limit is some(limit) { size + @header <= limit } else { true }
+}
+
+// The server would take each of these files if it weren't padded.
+pub spec fn Limits.can_send(self, entries: [Entry]) -> Bool {
+  every entry in entries { @can_upload(entry.size) }
+}
 
 pub type Percent = Decimal(4)
 

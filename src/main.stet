@@ -94,6 +94,20 @@ fn read_steps(path: Path?) -> Boundaries {
   steps_file.parse(text) catch e { fail BadInput { message: "{e}" } }
 }
 
+// The server refuses such a file under any plan, and the highest step could only shrink it.
+fn refuse_oversized_files(tally: Tally, limits: Limits) {
+  claim succeeds == limits.can_send(tally.entries)
+
+  highest = limits.highest_step() else return
+  largest = tally.entries[tally.entries.size - 1].size
+  if largest > highest {
+    file = "the tally has a file of size {largest.with_commas()}"
+    fail BadInput {
+      message: "{file}, but --upload-limit only leaves room for {highest.with_commas()}",
+    }
+  }
+}
+
 fn export_steps(candidate: Candidate) -> u8 {
   proved require candidate.plan.rounding.scale is :custom(_)
 
@@ -136,7 +150,15 @@ fn main() -> u8 {
   }
 
   claim after read_tally(_) returned _ {
-    io.write_stdout called or export_steps called or read_steps failed _
+    io.write_stdout called
+      or export_steps called
+      or read_steps failed _
+      or refuse_oversized_files failed _
+  }
+
+  claim before refuse_oversized_files(checked, against) {
+    (any read_tally(_) returned files { checked == files })
+      and any cli.read<Options>(_, _, _, _, _) returned given { against == given.asks_for() }
   }
 
   claim before io.write_stdout(output) {
@@ -173,7 +195,9 @@ fn main() -> u8 {
   claim every export_steps(_) returned code { result == code }
   claim if io.write_stdout returned _ { result <= 1 }
   claim if io.write_stdout failed _ { result == 3 }
-  claim if read_tally failed _ or read_steps failed _ { result == 2 }
+  claim if read_tally failed _ or read_steps failed _ or refuse_oversized_files failed _ {
+    result == 2
+  }
 
   options = cli.read<Options>("padplan") catch e { return cli.report(e) }
   tally = read_tally(options.tally.path()) catch e {
@@ -190,6 +214,10 @@ fn main() -> u8 {
     min_group: options.min_group,
     max_steps: options.max_steps,
     upload_limit: options.upload_limit,
+  }
+
+  refuse_oversized_files(tally, limits) catch e {
+    return io.report(bad_input, "padplan: {system.unquoted_line(e.message)}")
   }
 
   if options.export is some(custom) { return export_steps(Candidate(custom.design, tally, limits)) }

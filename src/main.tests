@@ -791,3 +791,25 @@ test "an upload limit may leave room for only the header" with scenarios {
     expect run.stdout.contains("\nLarger sizes round up to a power of two, but not past 0.\n")
   })
 }
+
+test "a tally with a file that's over the upload limit before it's padded is refused"
+    with scenarios {
+  more = each("", " --show digits-1", " --export least-waste", " --steps live.csv")
+  with_tool(() => {
+    write_file("live.csv", "pad_to\n250\n120\n")
+    expect run_command("sizes.csv {options} --upload-limit 254{more}").exit_code == 0
+    expect run_command("sizes.csv {options} --upload-limit 253{more}")
+      == refusal("the tally has a file of size 250, but --upload-limit only leaves room for 249")
+  })
+}
+
+test "an oversized file is found in any row and at any size, unless its count is 0" with scenarios {
+  most = "4611686018427387904"
+  command = "- --ceiling {most}B --min-group 1 --header {most} --upload-limit {most}"
+  with_tool(() => {
+    expect run_command(command, input: "size,count\n{most},0\n0,1\n").exit_code == 0
+    expect run_command(command, input: "size,count\n{most},1\n0,1\n") == refusal(
+      "the tally has a file of size 4,611,686,018,427,387,904, but --upload-limit only leaves room for 0"
+    )
+  })
+}
