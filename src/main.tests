@@ -549,10 +549,16 @@ test "exported steps come back with the same table and figures" (
   percent: u8,
   eighths: u8,
   cap: SmallCap,
+  room: u8?,
 ) with scenarios {
   plan = each("least-waste", "most-cover")
   min_group = 1 + i128(rows.sum(row => row.1) - 1) * (eighths % 9) / 8
-  limits = "--header {header} --ceiling {percent}% --min-group {min_group} --max-steps {cap}"
+  var limits = "--header {header} --ceiling {percent}% --min-group {min_group} --max-steps {cap}"
+  largest = rows.map(row => row.0).max() else panic("there's a row")
+  if room is some(bytes) and FileSize.of(largest + header + bytes) is some(limit) {
+    limits += " --upload-limit {limit}"
+  }
+
   with_tool(() => {
     write_file("drawn.csv", "size,count\n{rows.map(row => "{row.0},{row.1}\n").join("")}")
     planned = run_command("drawn.csv {limits} --show {plan}")

@@ -13,8 +13,9 @@ def numbers(cells):
     return [int(cell.replace(",", "")) for cell in cells]
 
 
-def check_ranges(name, starts, ends, given):
+def check_ranges(name, starts, ends, given, highest):
     """Each row has to run from just above the step below it, which may have no files."""
+    assert highest is None or max(ends) <= highest, name
     if name.startswith("digits-"):
         digits = int(name.removeprefix("digits-"))
 
@@ -22,11 +23,11 @@ def check_ranges(name, starts, ends, given):
             dropped = max(size.bit_length() - digits, 0)
             return size >> dropped << dropped
 
-        assert all(round_down(end) == end for end in ends), name
+        assert all(round_down(end) == end or end == highest for end in ends), name
         steps_below = [round_down(end - 1) for end in ends]
     elif name == "given":
         steps = [-1, *sorted({*given, *(2**n for n in range(63) if 2**n > max(given))})]
-        assert set(ends) <= set(steps), name
+        assert set(ends) <= {*steps, highest}, name
         steps_below = [steps[bisect.bisect_left(steps, end) - 1] for end in ends]
     else:
         steps_below = [-1, *ends[:-1]]
@@ -34,10 +35,10 @@ def check_ranges(name, starts, ends, given):
     assert list(starts) == [step + 1 for step in steps_below], name
 
 
-def check_table(name, lines, tally, min_group, given):
+def check_table(name, lines, tally, min_group, given, highest):
     """Returns the files in each step, and the padding of them all."""
     starts, ends, printed_files, printed_padding = zip(*(numbers(line.split()[:4]) for line in lines))
-    check_ranges(name, starts, ends, given)
+    check_ranges(name, starts, ends, given, highest)
     files, padding = [0] * len(lines), [0] * len(lines)
     for size, count in tally:
         step = bisect.bisect_left(ends, size)
@@ -58,13 +59,19 @@ def run_on(tally, percent, min_group, header, cap, *more_options):
     return subprocess.run(command, input=text, capture_output=True, text=True)
 
 
-def check_report(tally, percent, min_group, header, cap=None, given=None):
+def check_report(tally, percent, min_group, header, cap=None, given=None, limit=None):
     """Returns the exit code."""
     if given:
         with open("given.csv", "w") as file:
             file.write("pad_to\n" + "".join(f"{step}\n" for step in given))
 
-    run = run_on(tally, percent, min_group, header, cap, *(["--steps=given.csv"] if given else []))
+    more_options = ["--steps=given.csv"] * bool(given) + [f"--upload-limit={limit}"] * (limit is not None)
+    run = run_on(tally, percent, min_group, header, cap, *more_options)
+    highest = None if limit is None else limit - header
+    if highest is not None and any(size > highest for size, _ in tally):
+        assert (run.returncode, run.stdout) == (2, "") and "--upload-limit" in run.stderr
+        return run.returncode
+
     assert run.stderr == "", (run.returncode, run.stderr)
 
     *tables, _inputs, summary, conclusion = run.stdout.split("\n\n")
@@ -73,9 +80,10 @@ def check_report(tally, percent, min_group, header, cap=None, given=None):
     are_headers_affordable = header * sum(count for _, count in tally) * 100 <= original * percent
     assert len(tables) == (3 if are_headers_affordable else 2) + bool(given)
     for table in tables:
-        title, _columns, *lines, _rule = table.splitlines()
+        title, _columns, *lines, rule = table.splitlines()
+        assert "not past" not in rule if limit is None else rule.endswith(f", but not past {highest:,}.")
         name = title.split()[0]
-        files, padding = check_table(name, lines, tally, min_group, given)
+        files, padding = check_table(name, lines, tally, min_group, given, highest)
         overhead = padding + header * sum(files)
         thin = sum(n < min_group for n in files)
 
@@ -104,6 +112,11 @@ million = [(int(rng.lognormvariate(16, 2)), rng.randint(1, 20)) for _ in range(1
 assert check_report(million, percent=5, min_group=500, header=64) == 0
 assert check_report(million[:10_000], percent=1, min_group=5_000, header=64) == 1
 
+# The same rows as a server with an upload limit would see them, so that many are near it.
+sendable = [(size % (100_000_000 - 63), count) for size, count in million]
+assert check_report(sendable, 5, 500, 64, given=[1_000_000], limit=100_000_000) == 1
+assert check_report(million, 5, 500, 64, limit=100_000_000) == 2
+
 # A million given steps, and then the whole round on a million rows.
 assert check_report(million[:10_000], 5, 500, 64, given=[size for size, _ in million]) == 1
 exported = run_on(million, 6, 500, 64, 1_000, "--export=least-waste").stdout.split()[1:]
@@ -123,6 +136,9 @@ for tally in [million[:20_000], widest, even]:
 extremes = [(0, 2**62), (2**61 + 1, 2**62 - 2), (2**62, 1)]
 assert check_report(extremes, percent=500, min_group=2, header=2**62) == 0
 assert check_report(extremes, percent=500, min_group=1, header=2**62, cap=2, given=[0]) == 0
+assert check_report(extremes, percent=500, min_group=2, header=0, limit=2**62) == 0
+assert check_report(extremes[:2], percent=500, min_group=2, header=1, given=[0], limit=2**62) == 0
+assert check_report(extremes, percent=500, min_group=2, header=2**62, limit=2**62) == 2
 
 for _ in range(300):
     small = [(rng.getrandbits(rng.randint(1, 12)), rng.randint(1, 5)) for _ in range(rng.randint(1, 12))]
@@ -130,3 +146,7 @@ for _ in range(300):
     check_report(small, *limits)
     given = [rng.getrandbits(rng.randint(1, 12)) for _ in range(rng.randint(1, 6))]
     check_report(small, *limits, cap=rng.randint(1, 6), given=given)
+
+    # The largest file just misses the upload limit, just fits or has room to spare.
+    highest = max(max(small)[0] + rng.choice([-1, 0, 1, rng.getrandbits(rng.randint(1, 12))]), 0)
+    check_report(small, *limits, cap=rng.randint(1, 6), given=given, limit=highest + limits[2])
