@@ -5,7 +5,7 @@ import ./limits { GroupSize, Limits, StepCap }
 import ./optimizer
 import ./plan {
   Plan, can_be_met, gives_cover, header_bytes, is_affordable, is_cheapest_cover, is_within_reach,
-  meets_limits, padding_on,
+  meets_limits, padding_on, padding_alike_measures_alike,
 }
 import ./rounding { Boundaries, Digits, Rounding }
 import ./tally { Tally }
@@ -87,18 +87,22 @@ spec fn has_most_cover(plan: Plan, tally: Tally, limits: Limits) -> Bool {
 
 fn cheapest_plan(tally: Tally, limits: Limits, group: GroupSize) -> Plan {
   require group <= tally.files
+  proved require limits.can_send(tally.entries)
   claim result.is_exact_for(tally.entries, limits)
     and result == Plan(tally, result.rounding.scale, limits)
   claim result.rounding.scale is :custom(_)
     and is_cheapest_cover(tally.entries, result.rounding, group, limits.max_steps)
   claim result.verdict.is_within_ceiling == is_within_reach(tally.entries, limits, group)
 
-  Plan(tally, :custom(optimizer.cheapest_boundaries(tally, group, limits.max_steps)), limits)
+  boundaries = optimizer.cheapest_boundaries(tally, group, limits.max_steps)
+  proof the_upload_limit_keeps_steps_cheapest(tally, limits, group, boundaries)
+  Plan(tally, :custom(boundaries), limits)
 }
 
 // Larger groups never cost less, so this can bisect. It's none if every plan within the cap is
 // over the ceiling.
 fn largest_affordable_group(tally: Tally, limits: Limits) -> GroupSize? {
+  proved require limits.can_send(tally.entries)
   claim if result is some(group) { is_within_reach(tally.entries, limits, group) }
   claim not is_within_reach(tally.entries, limits, (result else 0) + 1)
 
@@ -115,6 +119,7 @@ pub fn Candidate.new(
   limits: Limits,
   given: Boundaries? = none,
 ) -> Candidate {
+  proved require limits.can_send(tally.entries)
   proved require design is not :given or given is not none
   claim if design is :given and given is some(steps) {
     result.plan.rounding.scale == :custom(steps)
@@ -138,6 +143,8 @@ pub fn Candidate.new(
 
 // So steps that are exported and given back have the same padding, figures and verdict.
 pub proof fn a_custom_plan_can_be_given_back(custom: CustomDesign, tally: Tally, limits: Limits) {
+  require limits.can_send(tally.entries)
+
   spec plan = Candidate(custom.design, tally, limits).plan
   claim plan.rounding.scale is :custom(steps)
     and Candidate(:given, tally, limits, steps).plan == plan
@@ -154,9 +161,10 @@ spec fn are_by_digits(candidates: [Candidate], tally: Tally, limits: Limits) -> 
 // Each further digit only splits steps. So this stops at a plan that's cheap enough but isn't
 // accepted, or that has no padding left to save.
 fn digit_candidates(tally: Tally, limits: Limits) -> List<Candidate> {
+  proved require limits.can_send(tally.entries)
   claim are_by_digits(result, tally, limits)
 
-  proof all_digits_are_free(tally)
+  proof all_digits_are_free(tally, limits)
   var candidates = List<Candidate>()
   loop {
     decreases 63 - candidates.size
@@ -180,6 +188,7 @@ pub type Comparison {
   pub readonly most_cover: Candidate,
   pub readonly given: Candidate?,
 }
+  claim @limits.can_send(@tally.entries)
   claim are_by_digits(@by_digits, @tally, @limits)
   claim @least_waste.design is :least_waste and @least_waste.is_right_for(@tally, @limits)
   claim @most_cover.design is :most_cover and @most_cover.is_right_for(@tally, @limits)
@@ -188,6 +197,7 @@ pub type Comparison {
   }
 
 pub fn Comparison.new(tally: Tally, limits: Limits, given: Boundaries? = none) -> Comparison {
+  proved require limits.can_send(tally.entries)
   claim terminates
   claim result.tally == tally and result.limits == limits
   claim result.has_given(given)
@@ -291,6 +301,7 @@ pub fn Comparison.largest_min_group(self) -> GroupSize? {
 // More steps never cost more, so this can bisect.
 fn fewest_affordable_steps(tally: Tally, limits: Limits, enough: StepCap) -> StepCap {
   require limits.min_group <= tally.files
+  proved require limits.can_send(tally.entries)
   proved require can_be_met_with(tally, limits, enough)
   claim can_be_met_with(tally, limits, result)
   claim result == 1 or not can_be_met_with(tally, limits, result - 1)

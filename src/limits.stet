@@ -14,7 +14,11 @@ pub data Limits {
 } where header <= (upload_limit else header)
 
 // The upload limit counts the header, so this is the most that a file can be padded to.
-pub fn Limits.highest_step(self) -> FileSize? { (try @upload_limit) - @header }
+pub fn Limits.highest_step(self) -> FileSize? {
+  claim if result is some(step) { @upload_limit == step + @header } else { @upload_limit is none }
+
+  (try @upload_limit) - @header
+}
 
 pub spec fn Limits.can_upload(self, size: Int) -> Bool {
   if @upload_limit is some(limit) { size + @header <= limit } else { true }

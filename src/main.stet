@@ -99,7 +99,7 @@ fn refuse_oversized_files(tally: Tally, limits: Limits) {
   claim succeeds == limits.can_send(tally.entries)
 
   highest = limits.highest_step() else return
-  largest = tally.entries[tally.entries.size - 1].size
+  largest = tally.largest_size()
   if largest > highest {
     file = "the tally has a file of size {largest.with_commas()}"
     fail BadInput {
@@ -182,7 +182,9 @@ fn main() -> u8 {
   claim before export_steps(candidate) {
     any read_tally(_) returned files {
       any cli.read<Options>(_, _, _, _, _) returned given {
-        given.export?.design == candidate.design and candidate.is_right_for(files, given.asks_for())
+        given.export?.design == candidate.design
+          and candidate.is_right_for(files, given.asks_for())
+          and given.asks_for().can_send(files.entries)
       }
     }
   }

@@ -182,6 +182,7 @@ fn price_between(cheap: Search, dear: Search) -> Price {
 fn read_back(cheap: Search, dear: Search, count: Size) -> Boundaries {
   proved require can_be_joined(cheap, dear) and dear.steps() <= count <= cheap.steps()
   claim is_cheapest_at_price(dear.tally, dear.min_group, dear.price, result, count)
+  claim result.has(dear.tally.largest_size())
 
   proof searches_agree(cheap, dear)
   spec last = dear.prefixes.size - 1
@@ -215,6 +216,7 @@ pub fn cheapest_boundaries(
 ) -> Boundaries {
   require min_group <= tally.files
   claim is_cheapest_cover(tally.entries, rounding_to(result), min_group, max_steps)
+  claim result.has(tally.largest_size())
 
   var cheap = Search(tally, min_group, 0)
   cap = max_steps else cheap.steps()

@@ -197,9 +197,11 @@ fn total_padding(steps: [Step]) -> i128 {
 
 pub fn header_bytes(tally: Tally, header: FileSize) -> i128 { i128(header) * tally.files }
 
-// The plan's verdict and totals are true of its rounding, on these files and with these limits.
+// The plan's rounding stops at the upload limit, and its verdict and totals are true of that
+// rounding, on these files and with these limits.
 pub spec fn Plan.is_exact_for(self, entries: [Entry], limits: Limits) -> Bool {
-  @verdict.is_accepted() == meets_limits(entries, @rounding, limits)
+  @rounding.highest_step == limits.highest_step()
+    and @verdict.is_accepted() == meets_limits(entries, @rounding, limits)
     and @verdict.is_within_ceiling == is_affordable(entries, @rounding, limits)
     and @verdict.has_cover == gives_cover(entries, @rounding, limits.min_group)
     and @verdict.is_within_cap == fits_cap(entries, @rounding, limits.max_steps)
@@ -209,6 +211,13 @@ pub spec fn Plan.is_exact_for(self, entries: [Entry], limits: Limits) -> Bool {
     and gives_cover(entries, @rounding, @smallest_group)
     and not gives_cover(entries, @rounding, @smallest_group + 1)
     and @exposed_files == files_without_cover(entries, @rounding, limits.min_group)
+}
+
+pub proof fn padding_never_passes_the_upload_limit(plan: Plan, tally: Tally, limits: Limits) {
+  require plan.is_exact_for(tally.entries, limits)
+  claim every size: FileSize {
+    if limits.can_upload(size) { limits.can_upload(plan.rounding.pad(size)) }
+  }
 }
 
 pub fn Plan.new(tally: Tally, take scale: Scale, limits: Limits) -> Plan {

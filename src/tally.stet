@@ -82,6 +82,13 @@ pub fn Tally.parse(text: Str) -> Tally {
   Tally(records.parse<Entry>(text))
 }
 
+pub fn Tally.largest_size(self) -> FileSize {
+  claim every entry in @entries { entry.size <= result }
+  claim any entry in @entries { entry.size == result }
+
+  @entries[@entries.size - 1].size
+}
+
 // The size of all the files together, without padding or headers.
 pub fn Tally.bytes(self) -> i128 {
   claim result == @entries.sum(entry => entry.size * entry.count)

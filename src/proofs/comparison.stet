@@ -17,11 +17,29 @@ proof fn groups_of_one_are_free(tally: Tally) {
   prove gives_cover(tally.entries, exact, 1) and padding_on(tally.entries, exact) == 0
 }
 
-proof fn all_digits_are_free(tally: Tally) {
-  spec rounding = Rounding { scale: :leading_digits(63) }
+proof fn all_digits_are_free(tally: Tally, limits: Limits) {
+  spec rounding = Rounding { scale: :leading_digits(63), highest_step: limits.highest_step() }
   claim padding_on(tally.entries, rounding) == 0
 
   prove every entry in tally.entries { rounding.pad(entry.size) == entry.size }
+}
+
+// Steps that end at the largest file pad none past it, so the highest step changes nothing.
+proof fn the_upload_limit_keeps_steps_cheapest(
+  tally: Tally,
+  limits: Limits,
+  group: Int,
+  boundaries: Boundaries,
+) {
+  spec unlimited = optimizer.rounding_to(boundaries)
+  spec limited = Rounding { scale: :custom(boundaries), highest_step: limits.highest_step() }
+
+  require limits.can_send(tally.entries), boundaries.has(tally.largest_size())
+  require is_cheapest_cover(tally.entries, unlimited, group, limits.max_steps)
+
+  claim is_cheapest_cover(tally.entries, limited, group, limits.max_steps)
+
+  padding_alike_measures_alike(tally.entries, unlimited, limited)
 }
 
 proof fn custom_plans_miss_nothing(comparison: Comparison) {

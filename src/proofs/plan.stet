@@ -43,3 +43,16 @@ proof fn thin_steps_hold_the_exposed_files(
 spec fn exposed_in(step: Step, entry: Entry, rounding: Rounding, min_group: Int) -> Int {
   if step.files < min_group and rounding.pad(entry.size) == step.size { entry.count } else { 0 }
 }
+
+pub proof fn padding_alike_measures_alike(entries: [Entry], one: Rounding, other: Rounding) {
+  require every entry in entries { one.pad(entry.size) == other.pad(entry.size) }
+  claim padding_on(entries, one) == padding_on(entries, other)
+  claim steps_used(entries, one) == steps_used(entries, other)
+  claim every size: Int {
+    files_padded_to(entries, one, size) == files_padded_to(entries, other, size)
+  }
+
+  if entries.size > 0 {
+    padding_alike_measures_alike(entries[..entries.size - 1], one, other)
+  }
+}
