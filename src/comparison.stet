@@ -294,7 +294,6 @@ pub fn Comparison.largest_min_group(self) -> GroupSize? {
 
   proof groups_of_one_are_free(@tally)
   widest = @most_cover.plan
-  prove gives_cover(@tally.entries, widest.rounding, 1)
   if widest.verdict.is_within_ceiling { widest.smallest_group } else { none }
 }
 

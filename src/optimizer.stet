@@ -189,6 +189,8 @@ fn read_back(cheap: Search, dear: Search, count: Size) -> Boundaries {
   var boundaries = List<FileSize>(), at = dear.prefixes.size - 1
   loop {
     decreases at
+
+    // The steps that are still wanted can be read back from here.
     invariant can_reach(cheap, dear, at, count - boundaries.size)
     invariant steps_to(cheap, dear, at, count - boundaries.size) + boundaries.reversed()
       == steps_to(cheap, dear, last, count)
@@ -227,6 +229,8 @@ pub fn cheapest_boundaries(
   while dear.steps() < cap {
     decreases dear.price - cheap.price
     invariant cheap.is_for(tally, min_group) and dear.is_for(tally, min_group)
+
+    // The price that meets the cap stays between the two searches.
     invariant cheap.price < dear.price and dear.steps() <= cap < cheap.steps()
 
     if dear.price == cheap.price + 1 { return read_back(cheap, dear, cap) }

@@ -246,6 +246,8 @@ proof fn steps_give_cover(cheap: Search, dear: Search, at: Int, left: Int, bound
     start = dear.prefixes[step.previous].end
     a_run_shares_a_group(tally, rounding_to(boundaries), start, end, step.size)
     cost_of_a_run(tally, rounding_to(boundaries), start, end, step.size)
+
+    // The last run adds at most one step.
     steps_of_a_run(tally, rounding_to(boundaries), start, end, step.size)
   }
 }
@@ -363,7 +365,6 @@ proof fn steps_are_cheapest(cheap: Search, dear: Search, count: Int, boundaries:
   claim is_cheapest_at_price(tally, dear.min_group, dear.price, boundaries, count)
 
   steps_give_cover(cheap, dear, last, count, boundaries)
-  prove tally.entries[..tally.entries.size] == tally.entries
   prove every other: Rounding {
     if gives_cover(tally.entries, other, dear.min_group)
         and (dear.price == 0 or steps_used(tally.entries, other) <= count) {

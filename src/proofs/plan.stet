@@ -2,8 +2,6 @@ part of plan
 
 proof fn padding_is_bounded(entries: [Entry], rounding: Rounding) {
   claim padding_on(entries, rounding) <= max_size * entries.sum(entry => entry.count)
-
-  sum_scaled(entries, max_size, entry => entry.count, entry => max_size * entry.count)
 }
 
 // Counting the files without cover step by step gives the same as counting them entry by entry.
@@ -22,6 +20,7 @@ proof fn thin_steps_hold_the_exposed_files(
   claim steps.sum(step => if step.files < min_group { step.files } else { 0 })
     == files_without_cover(entries, rounding, min_group)
 
+  // Each entry is counted in just one step.
   prove every entry in entries {
     steps.sum(step => exposed_in(step, entry, rounding, min_group))
       == if group_of(entries, rounding, entry) < min_group { entry.count } else { 0 }
