@@ -16,6 +16,7 @@ The tally is a CSV file with the columns `size` (in bytes) and `count`, or `-` f
 | `--min-group` | The fewest files that give each other cover. A step that has some files, but fewer than this, is *thin* |
 | `--max-steps` | The most steps that a plan may have, counting those that have files. The default is no cap |
 | `--header` | The bytes that are sent with each file after it's padded. The default is 0 |
+| `--upload-limit` | The most bytes that a padded file and its header may come to. The default is no limit |
 | `--show` | A plan whose boundary table to print, in place of the usual ones. It can be repeated |
 | `--export` | `least-waste` or `most-cover`, whose steps to print as CSV in place of the report |
 | `--steps` | A CSV file with the column `pad_to`, or `-` for standard input, whose steps to judge as the plan `given` |
@@ -118,26 +119,48 @@ plans' verdicts, so a script can watch it.
 With a cap of 100, 20,000 different sizes take up to about a second, and a million rows take about
 half a minute.
 
+## An upload limit
+If the server refuses large uploads, give its limit. The *highest step* is that less the header, and
+in every plan, a size that would round past the highest step goes to it instead:
+
+    tmp/main examples/sizes.csv --ceiling 22% --min-group 3 --header 4 --upload-limit 254
+
+Now the files that `digits-1` would have padded to 256 stop at 250:
+
+    digits-1 (accepted): 422 bytes of padding
+    From  Pad to  Files  Padding
+      65     128      9      202
+     129     250      6      220
+    Other sizes also round up to 1 leading binary digit, but not past 250.
+
+The highest step is listed and judged like any other if it has files, but `--export` doesn't add it.
+A limit that's less than the header is refused with exit code 2. So is a tally with a file that's
+above the highest step before it's padded, since no plan could get that file sent.
+
 ## What's proved
 These hold for every tally and all limits, in any run that doesn't crash or run out of memory.
 
 - **Padding.** A padded size is never smaller than the original, and padding it again changes
   nothing. A file goes to the lowest step that can hold it.
+- **The upload limit.** In every plan, padding never takes an upload, with its header, past the
+  limit. A size that fits goes to the highest step if it would round past it, and otherwise rounds as
+  it would with no limit. All that's said below is of the sizes that are then sent. The limit refuses
+  a tally exactly when one of its files, with its header, is over it before it's padded.
 - **The tally.** All the text that's read goes to the CSV library, and the plans are made for just
-  the files in the rows that it returns. Those rows are only refused if they have no files, or 2^63
-  or more.
+  the files in the rows that it returns. Those rows are only refused if they have no files, 2^63 or
+  more, or one that's over the upload limit.
 - **The steps file.** All of its text goes to the CSV library too, and `given` has just the steps in
   the rows that it returns. Those rows are only refused if there are none.
 - **Acceptance.** A plan is accepted exactly when it meets the ceiling, the minimum group and the cap
   on the tally. So none that's accepted has more steps than the cap. The `Accepted:` line names just
   the compared plans that are, and no two share a name.
-- **The plans are what their names say.** `digits-N` rounds to N leading digits. `least-waste` and
-  `most-cover` are within the cap, and are compared here with all steps that are. `least-waste` gives
-  the minimum group if the tally has that many files, and no steps give it for less padding. No
-  steps within the ceiling have a larger smallest group than `most-cover`, or the same one for less
-  padding. If `most-cover` is over the ceiling, no steps add less padding.
-- **No solution is missed.** If any steps at all could meet all three limits, `least-waste` and
-  `most-cover` are both accepted. The search for them always ends.
+- **The plans are what their names say.** `digits-N` rounds to N leading digits, up to any highest
+  step. `least-waste` and `most-cover` are within the cap, and are compared here with all steps that
+  are. `least-waste` gives the minimum group if the tally has that many files, and no steps give it
+  for less padding. No steps within the ceiling have a larger smallest group than `most-cover`, or
+  the same one for less padding. If `most-cover` is over the ceiling, no steps add less padding.
+- **No solution is missed.** If any steps at all could meet the ceiling, the minimum group and the
+  cap, `least-waste` and `most-cover` are both accepted. The search for them always ends.
 - **Export.** The named plan is exported exactly when it's accepted. If its steps come back as the
   rows of a steps file, with the same tally and limits, `given` pads every size in the same way, and
   has the same figures and verdict. Writing those rows as text and reading them is only tested.
@@ -162,8 +185,10 @@ the advised options, they end at the numbers that the report is given, and not a
   exit code for a bad option.
 - That each figure, verdict and plan name is printed in its place, and the figures that aren't listed
   above, such as the share. test/large.py recounts printed reports on a million rows, on the largest
-  numbers and on 300 small tallies, with and without a cap and given steps. Other tests follow the
-  printed advice on drawn tallies, and try one byte less, one file more and one step fewer.
+  numbers and on 300 small tallies, with and without a cap, given steps and an upload limit. Other
+  tests follow the printed advice on drawn tallies, and try one byte less, one file more and one step
+  fewer.
+- That the upload limit and the highest step are printed right.
 - The text of an export, and that it's read back as the same rows.
 - Which of several equally cheap plans is chosen, and how long the search takes.
 - Which `digits-N` plans are compared, and which tables are shown.
