@@ -138,46 +138,47 @@ A limit that's less than the header is refused with exit code 2. So is a tally w
 above the highest step before it's padded, since no plan could get that file sent.
 
 ## What's proved
-These hold for every tally and all limits, in any run that doesn't crash or run out of memory.
+These hold for every tally and all limits, in any run that doesn't crash or run out of memory. The
+proofs start once the CSV and the options are parsed. They end at the numbers behind the report, and
+of its text, they cover only the `Accepted:` line and the advised options.
 
 - **Padding.** A padded size is never smaller than the original, and padding it again changes
   nothing. A file goes to the lowest step that can hold it.
 - **The upload limit.** In every plan, padding never takes an upload, with its header, past the
-  limit. A size that fits goes to the highest step if it would round past it, and otherwise rounds as
-  it would with no limit. All that's said below is of the sizes that are then sent. The limit refuses
-  a tally exactly when one of its files, with its header, is over it before it's padded.
-- **The tally.** All the text that's read goes to the CSV library, and the plans are made for just
-  the files in the rows that it returns. Those rows are only refused if they have no files, 2^63 or
-  more, or one that's over the upload limit.
-- **The steps file.** All of its text goes to the CSV library too, and `given` has just the steps in
-  the rows that it returns. Those rows are only refused if there are none.
+  limit. A file goes to the plan's own step or to the highest step, whichever is lower, and the
+  figures, verdicts and advice are for those sizes. The limit refuses a tally exactly when one of its
+  files, with its header, is over the limit before it's padded.
+- **The tally.** All of its text is parsed, and no file is lost or added afterward. Once parsed, it's
+  only refused if it has no files, 2^63 or more, or one that's over the upload limit.
+- **The steps file.** All of its text is parsed too, and `given` has just those steps. Once parsed,
+  it's only refused if it has no rows.
 - **Acceptance.** A plan is accepted exactly when it meets the ceiling, the minimum group and the cap
-  on the tally. So none that's accepted has more steps than the cap. The `Accepted:` line names just
-  the compared plans that are, and no two share a name.
-- **The plans are what their names say.** `digits-N` rounds to N leading digits, up to any highest
-  step. `least-waste` and `most-cover` are within the cap, and are compared here with all steps that
-  are. `least-waste` gives the minimum group if the tally has that many files, and no steps give it
-  for less padding. No steps within the ceiling have a larger smallest group than `most-cover`, or
-  the same one for less padding. If `most-cover` is over the ceiling, no steps add less padding.
+  on the tally. So no accepted plan has files in more steps than the cap. The `Accepted:` line names
+  just the accepted plans of those compared, and no two plans share a name.
+- **The plans are what their names say.** Both custom plans are within the cap, and "no steps" here
+  means none within the cap.
+  - `digits-N` rounds to N leading digits, up to any highest step.
+  - `least-waste` gives the minimum group if the tally has that many files, and no steps give it for
+    less padding.
+  - No steps within the ceiling have a larger smallest group than `most-cover`, or the same one for
+    less padding. If `most-cover` is over the ceiling, no steps add less padding.
 - **No solution is missed.** If any steps at all could meet the ceiling, the minimum group and the
   cap, `least-waste` and `most-cover` are both accepted. The search for them always ends.
-- **Export.** The named plan is exported exactly when it's accepted. If its steps come back as the
-  rows of a steps file, with the same tally and limits, `given` pads every size in the same way, and
-  has the same figures and verdict. Writing those rows as text and reading them is only tested.
+- **Export.** The named plan is exported exactly when it's accepted. If its steps are given back with
+  the same tally and limits, including any upload limit, `given` pads every size in the same way, and
+  has the same figures and verdict.
 - **The figures are exact.** For a plan, those are its padding and overhead in bytes, its number of
   steps, its smallest group, its thin steps and its files without cover. For a step, they're its
   files and its padding, and the sizes from `From` to `Pad to` are just those that are padded to it.
-- **The advice is exact.** The ceiling and the cap that it names are the lowest that give an accepted
-  plan, and the minimum group is the largest, each with the other options left as they are. The
-  report spells out each as an option, and `--ceiling` reads any such ceiling back as the same
-  number.
+- **The advice is exact.** The ceiling and the cap that it names are the lowest that get a plan
+  accepted, and the minimum group is the largest, each with the other options left as they are. That
+  plan needn't be `given`. The report spells out each as an option, and `--ceiling` reads any such
+  ceiling back as the same number.
 - **The exit code.** Once the options and the files are read, it's 0 if any steps could meet the
   limits and 1 if none could. With `--steps` or `--export`, it's 0 or 1 by that plan's verdict
   alone. It's 3 if the output couldn't be written, and 2 for a refused tally or steps file.
 - **Nothing overflows.** In padplan's own code, every total fits and every index is in range.
 
-The proofs start from the rows and options as they were parsed. Apart from the `Accepted:` line and
-the advised options, they end at the numbers that the report is given, and not at its text.
 `stet prove --list-claims` lists the claims, and most of their lemmas are in src/proofs/.
 
 ## What's only tested
@@ -190,7 +191,10 @@ the advised options, they end at the numbers that the report is given, and not a
   fewer.
 - That the upload limit and the highest step are printed right.
 - The text of an export, and that it's read back as the same rows.
-- Which of several equally cheap plans is chosen, and how long the search takes.
+- That a custom plan has no step without files. An export relies on this to have no more rows than
+  the cap, and none above the highest step.
+- Which of several equally cheap plans is chosen, and that an upload limit doesn't change the choice.
+- How long the search takes.
 - Which `digits-N` plans are compared, and which tables are shown.
 - That the bit formula by which the claims define "N leading digits" agrees with written binary.
 - That the command doesn't crash inside a library, or on two explicit checks: that a million isn't 0,
