@@ -819,3 +819,67 @@ test "an oversized file is found in any row and at any size, unless its count is
     )
   })
 }
+
+test "the sentence under given names a largest step that has no files" with scenarios {
+  named = """
+    given (accepted): 350 bytes of padding
+    From  Pad to  Files  Padding
+       0     120      9      130
+     121     250      6      220
+    Larger sizes round up to the next given step, or above 1,000 to a power of two.
+
+    Tally:          15 files, 2,230 bytes
+    Headers:        0 bytes each, 0 in all
+    Ceiling:        446 bytes (20%) of padding and headers
+    Minimum group:  3 files
+
+    Plan         Steps  Smallest  Thin  Overhead     Share  Verdict
+    digits-1         2         6     0       458  20.5382%  over ceiling
+    digits-2         4         1     1       298  13.3633%  thin
+    least-waste      4         3     0       100   4.4844%  accepted
+    most-cover       2         6     0       350  15.6951%  accepted
+    given            2         6     0       350  15.6951%  accepted
+
+    Accepted: least-waste, most-cover, given
+
+    """
+
+  limits = "--ceiling 20% --min-group 3"
+  with_tool(() => {
+    write_file("live.csv", "pad_to\n120\n250\n1000\n")
+    expect run_command("sizes.csv {limits} --steps live.csv --show given")
+      == CommandResult { stdout: named }
+  })
+}
+
+test "the largest given step is named even if it's above the highest step" with scenarios {
+  named = """
+    given (accepted): 350 bytes of padding
+    From  Pad to  Files  Padding
+       0     120      9      130
+     121     250      6      220
+    Larger sizes round up to the next given step, or above 1,000 to a power of two, but not past 800.
+
+    Tally:          15 files, 2,230 bytes
+    Headers:        4 bytes each, 60 in all
+    Ceiling:        446 bytes (20%) of padding and headers
+    Minimum group:  3 files
+    Upload limit:   804 bytes
+
+    Plan         Steps  Smallest  Thin  Overhead     Share  Verdict
+    digits-1         2         6     0       518  23.2287%  over ceiling
+    digits-2         4         1     1       358  16.0539%  thin
+    least-waste      4         3     0       160   7.1749%  accepted
+    most-cover       2         6     0       410  18.3857%  accepted
+    given            2         6     0       410  18.3857%  accepted
+
+    Accepted: least-waste, most-cover, given
+
+    """
+
+  with_tool(() => {
+    write_file("live.csv", "pad_to\n1000\n120\n400\n250\n")
+    expect run_command("sizes.csv {options} --upload-limit 804 --steps live.csv --show given")
+      == CommandResult { stdout: named }
+  })
+}
