@@ -20,6 +20,7 @@
    and are accepted with the same figures.
 9. Padding never takes an upload, with its header, past my upload limit.
 10. The figures, verdicts and advice are exact for the sizes that will really be sent.
+11. The sentence under a boundary table is true of every size above its last row that can be sent.
 
 ## Other rules
 - Headers count against the ceiling, and a percentage is of the original bytes alone.
@@ -41,6 +42,8 @@
   steps are 0 to 2^62, in any order, and may repeat. A complaint about it says `steps`.
 - A step with no files isn't thin, and isn't listed or counted, even against the cap. A power of two
   that takes files above the last given step counts like any other.
+- If the largest given step is above the table's last row, the sentence names it, even if it's above
+  the highest step too. It isn't named if the last row is the highest step.
 - A cap is 1 to 2^63 - 1. A verdict lists its faults as `over ceiling, thin, too many steps`.
 - Among equally cheap custom steps, the last starts as early as it can, then the one before it, and
   so on.

@@ -116,6 +116,11 @@ Here one file has outgrown the last step, so the report begins with:
 With `--steps`, the exit code is 0 if `given` is accepted and 1 if it isn't, whatever the other
 plans' verdicts, so a script can watch it.
 
+Steps without files aren't listed or counted. If the largest given step is above the table's last
+row, the sentence under the table names it:
+
+    Larger sizes round up to the next given step, or above 1,000 to a power of two.
+
 With a cap of 100, 20,000 different sizes take up to about a second, and a million rows take about
 half a minute.
 

@@ -4,7 +4,7 @@ import ./comparison { Candidate, Comparison }
 import ./limits { Limits, percent_text }
 import ./plan { fill_steps, header_bytes }
 import ./rounding { Rounding }
-import ./tally { Tally }
+import ./tally { FileSize, Tally }
 
 fn number(n: i128) -> Text { n.text().with_commas() }
 
@@ -109,11 +109,15 @@ fn conclusion(comparison: Comparison) -> Text {
 }
 
 // Says how to pad the sizes that a boundary table leaves out.
-fn rule_for_other_sizes(rounding: Rounding) -> Text {
+fn rule_for_other_sizes(rounding: Rounding, last_row: FileSize) -> Text {
   ending = rounding.highest_step.map(step => ", but not past {number(step)}.") else "."
   match rounding.scale {
     :leading_digits(digits) =>
       "Other sizes also round up to {digits.with_noun("leading binary digit")}{ending}"
+    :custom(_) if rounding.largest_step_above(last_row) is some(largest) => {
+      beyond = "above {number(largest)} to a power of two"
+      "Larger sizes round up to the next given step, or {beyond}{ending}"
+    }
     :custom(_) => "Larger sizes round up to a power of two{ending}"
   }
 }
@@ -136,7 +140,8 @@ fn boundary_table(tally: Tally, limits: Limits, candidate: Candidate) -> Text {
   var text = "{candidate.design} ({plan.verdict.label()}): {byte_count(plan.padding)} of padding"
   if plan.thin_steps > 0 { text += ", {file_count(plan.exposed_files)} without cover" }
   text += "\n{unicode.format_table(rows, [:right, :right, :right, :right])}"
-  text + "{rule_for_other_sizes(plan.rounding)}\n"
+  last_row = plan.rounding.pad(tally.largest_size())
+  text + "{rule_for_other_sizes(plan.rounding, last_row)}\n"
 }
 
 // The summary comes last, where long tables can't scroll it off the screen.

@@ -95,6 +95,28 @@ pub fn Rounding.start_of(self, step: FileSize) -> FileSize {
   step.partition_point(size => @pad(size) < step)
 }
 
+// The largest custom step, unless every size above `last` that can be sent is past all of them.
+pub fn Rounding.largest_step_above(self, last: FileSize) -> FileSize? {
+  spec powers_of_two = Rounding { scale: :leading_digits(1), highest_step: @highest_step }
+
+  claim if result is some(largest) {
+    @scale is :custom(boundaries) and boundaries.has(largest) and largest > last
+  }
+
+  // The powers of two take over above that step, or above `last` if there's none.
+  claim if @scale is :custom(_) {
+    every size: FileSize {
+      if (result else last) < size <= (@highest_step else size) {
+        @pad(size) == powers_of_two.pad(size)
+      }
+    }
+  }
+
+  :custom(boundaries) = @scale else return none
+  largest = try boundaries.last()
+  if largest > last and @highest_step != last { largest } else { none }
+}
+
 pub proof fn padding_again_changes_nothing(rounding: Rounding, size: FileSize) {
   claim rounding.pad(rounding.pad(size)) == rounding.pad(size)
 }
