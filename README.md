@@ -88,11 +88,14 @@ The report ends with:
     Accepted: least-waste, most-cover
 
 Then export the plan that you choose. If it isn't accepted, this prints no steps, gives the verdict
-on standard error and exits with 1.
+on standard error and exits with 1. Don't send it straight to the steps in use, because the shell's
+`>` empties a file before padplan starts, so an export that fails would wipe them. Write a new file
+beside them, and let `&&` move it into place only if the export succeeds:
 
-    tmp/main examples/sizes.csv $limits --export least-waste > tmp/steps.csv
+    tmp/main examples/sizes.csv $limits --export least-waste > tmp/steps.csv.new &&
+      mv tmp/steps.csv.new tmp/steps.csv
 
-The file holds:
+Now tmp/steps.csv holds:
 
     pad_to
     100
@@ -195,7 +198,8 @@ of its text, they cover only the `Accepted:` line and the advised options.
   tests follow the printed advice on drawn tallies, and try one byte less, one file more and one step
   fewer.
 - That the upload limit and the highest step are printed right.
-- The text of an export, and that it's read back as the same rows.
+- The text of an export, and that it's read back as the same rows. test/readme.py runs the export
+  that's shown above, and checks that the steps in use survive one that fails.
 - That a custom plan has no step without files. An export relies on this to have no more rows than
   the cap, and none above the highest step.
 - Which of several equally cheap plans is chosen, and that an upload limit doesn't change the choice.
