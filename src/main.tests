@@ -491,6 +491,7 @@ test "given steps decide the exit code, though other plans are accepted" with sc
     given            3         1     1       357  32.0180%  thin
 
     Accepted: least-waste, most-cover
+    The given steps need other limits (--min-group 1).
 
     """
 
@@ -709,6 +710,7 @@ test "the highest step can be thin, and starts above the last power of two that 
     No plan is accepted.
     Groups of 3 files need a ceiling of 804 bytes (--ceiling 804B).
     This ceiling allows a minimum group of 1 file (--min-group 1).
+    The given steps need other limits (--min-group 1).
 
     """
 
@@ -881,5 +883,165 @@ test "the largest given step is named even if it's above the highest step" with 
     write_file("live.csv", "pad_to\n1000\n120\n400\n250\n")
     expect run_command("sizes.csv {options} --upload-limit 804 --steps live.csv --show given")
       == CommandResult { stdout: named }
+  })
+}
+
+test "the given steps get advice of their own, after the rest" with scenarios {
+  advice = """
+    given (over ceiling): 1,520 bytes of padding
+    From  Pad to  Files  Padding
+       0     250     15    1,520
+    Larger sizes round up to a power of two.
+
+    Tally:          15 files, 2,230 bytes
+    Headers:        0 bytes each, 0 in all
+    Ceiling:        1 byte of padding and headers
+    Minimum group:  3 files
+
+    Plan         Steps  Smallest  Thin  Overhead     Share  Verdict
+    digits-1         2         6     0       458  20.5382%  over ceiling
+    digits-2         4         1     1       298  13.3633%  over ceiling, thin
+    digits-3         6         1     3       170   7.6234%  over ceiling, thin
+    digits-4         6         1     3        74   3.3184%  over ceiling, thin
+    digits-5         6         1     3        30   1.3453%  over ceiling, thin
+    digits-6         6         1     3         8   0.3588%  over ceiling, thin
+    digits-7         6         1     3         0   0.0000%  thin
+    least-waste      4         3     0       100   4.4844%  over ceiling
+    most-cover       6         1     3         0   0.0000%  thin
+    given            1        15     0     1,520  68.1615%  over ceiling
+
+    No plan is accepted.
+    Groups of 3 files need a ceiling of 100 bytes (--ceiling 100B).
+    This ceiling allows a minimum group of 1 file (--min-group 1).
+    The given steps need other limits (--ceiling 1520B).
+
+    """
+
+  limits = "--ceiling 1B --min-group 3"
+  with_tool(() => {
+    write_file("live.csv", "pad_to\n250\n")
+    expect run_command("sizes.csv {limits} --show given --steps live.csv")
+      == CommandResult { exit_code: 1, stdout: advice }
+  })
+}
+
+test "the given steps get advice though other plans are accepted, and they aren't shown"
+    with scenarios {
+  advice = """
+    least-waste (accepted): 100 bytes of padding
+    From  Pad to  Files  Padding
+       0     100      5       30
+     101     120      4        0
+     121     200      3       70
+     201     250      3        0
+    Larger sizes round up to a power of two.
+
+    Tally:          15 files, 2,230 bytes
+    Headers:        0 bytes each, 0 in all
+    Ceiling:        100 bytes of padding and headers
+    Minimum group:  3 files
+
+    Plan         Steps  Smallest  Thin  Overhead     Share  Verdict
+    digits-1         2         6     0       458  20.5382%  over ceiling
+    digits-2         4         1     1       298  13.3633%  over ceiling, thin
+    digits-3         6         1     3       170   7.6234%  over ceiling, thin
+    digits-4         6         1     3        74   3.3184%  thin
+    least-waste      4         3     0       100   4.4844%  accepted
+    most-cover       4         3     0       100   4.4844%  accepted
+    given            1        15     0     1,520  68.1615%  over ceiling
+
+    Accepted: least-waste, most-cover
+    The given steps need other limits (--ceiling 1520B).
+
+    """
+
+  limits = "--ceiling 100B --min-group 3"
+  with_tool(() => {
+    write_file("live.csv", "pad_to\n250\n")
+    expect run_command("sizes.csv {limits} --show least-waste --steps live.csv")
+      == CommandResult { exit_code: 1, stdout: advice }
+  })
+}
+
+test "the advice for the given steps names the ceiling, the group and the cap in order"
+    with scenarios {
+  advice = """
+    given (over ceiling, thin, too many steps): 130 bytes of padding, 1 file without cover
+    From  Pad to  Files  Padding
+       0     100      5       30
+     101     120      4        0
+     121     130      1        0  thin
+     131     250      5      100
+    Larger sizes round up to the next given step, or above 5,000 to a power of two.
+
+    Tally:          15 files, 2,230 bytes
+    Headers:        4 bytes each, 60 in all
+    Ceiling:        100 bytes of padding and headers
+    Minimum group:  3 files
+    Most steps:     3
+
+    Plan         Steps  Smallest  Thin  Overhead     Share  Verdict
+    digits-1         2         6     0       518  23.2287%  over ceiling
+    digits-2         4         1     1       358  16.0539%  over ceiling, thin, too many steps
+    digits-3         6         1     3       230  10.3140%  over ceiling, thin, too many steps
+    digits-4         6         1     3       134   6.0090%  over ceiling, thin, too many steps
+    digits-5         6         1     3        90   4.0359%  thin, too many steps
+    least-waste      3         5     0       230  10.3140%  over ceiling
+    most-cover       3         5     0       230  10.3140%  over ceiling
+    given            4         1     1       190   8.5202%  over ceiling, thin, too many steps
+
+    No plan is accepted.
+    Groups of 3 files need a ceiling of 230 bytes (--ceiling 230B).
+    No plan of at most 3 steps is within this ceiling.
+    The given steps need other limits (--ceiling 190B --min-group 1 --max-steps 4).
+
+    """
+
+  limits = "--ceiling 100B --min-group 3 --header 4 --max-steps 3"
+  with_tool(() => {
+    write_file("live.csv", "pad_to\n100\n120\n130\n250\n5000\n")
+    expect run_command("sizes.csv {limits} --show given --steps live.csv")
+      == CommandResult { exit_code: 1, stdout: advice }
+  })
+}
+
+test "the advice for the given steps leaves out a limit that they meet" with scenarios {
+  advice = """
+    given (over ceiling, too many steps): 130 bytes of padding
+    From  Pad to  Files  Padding
+       0     100      5       30
+     101     120      4        0
+     121     130      1        0
+     131     250      5      100
+    Larger sizes round up to a power of two.
+
+    Tally:          15 files, 2,230 bytes
+    Headers:        4 bytes each, 60 in all
+    Ceiling:        160 bytes of padding and headers
+    Minimum group:  1 file
+    Most steps:     3
+
+    Plan         Steps  Smallest  Thin  Overhead     Share  Verdict
+    digits-1         2         6     0       518  23.2287%  over ceiling
+    digits-2         4         1     0       358  16.0539%  over ceiling, too many steps
+    digits-3         6         1     0       230  10.3140%  over ceiling, too many steps
+    digits-4         6         1     0       134   6.0090%  too many steps
+    least-waste      3         5     0       230  10.3140%  over ceiling
+    most-cover       3         5     0       230  10.3140%  over ceiling
+    given            4         1     0       190   8.5202%  over ceiling, too many steps
+
+    No plan is accepted.
+    Groups of 1 file need a ceiling of 230 bytes (--ceiling 230B).
+    No plan of at most 3 steps is within this ceiling.
+    These limits need 4 steps (--max-steps 4).
+    The given steps need other limits (--ceiling 190B --max-steps 4).
+
+    """
+
+  limits = "--ceiling 160B --min-group 1 --header 4 --max-steps 3"
+  with_tool(() => {
+    write_file("live.csv", "pad_to\n100\n120\n130\n250\n")
+    expect run_command("sizes.csv {limits} --show given --steps live.csv")
+      == CommandResult { exit_code: 1, stdout: advice }
   })
 }
