@@ -1,6 +1,6 @@
 // These tests run the real main on a simulated machine.
 import server/scenarios { CommandResult, run_command, write_file }
-import ./samples { SmallCap, SmallCount, SmallRows, WideRows }
+import ./samples { GivenSteps, SmallCap, SmallCount, SmallRows, SmallSize, WideRows, limit_above }
 
 const sizes = "size,count\n90,3\n100,2\n120,4\n130,1\n200,2\n250,3\n"
 
@@ -1043,5 +1043,67 @@ test "the advice for the given steps leaves out a limit that they meet" with sce
     write_file("live.csv", "pad_to\n100\n120\n130\n250\n")
     expect run_command("sizes.csv {limits} --show given --steps live.csv")
       == CommandResult { exit_code: 1, stdout: advice }
+  })
+}
+
+// The value of an advised option, with one byte less, one file more or one step fewer.
+fn tightened(option: Str, value: Str) -> Text {
+  amount = i128.parse(value.trim_suffix("B"))
+  match option {
+    "--ceiling" => "{amount - 1}B"
+    "--min-group" => "{amount + 1}"
+    else => "{amount - 1}"
+  }
+}
+
+// The advice is added to the command, since the last of a repeated option counts.
+fn expect_exact_advice_for_given(command: Str) {
+  run = run_command(command)
+  (_, some(ending)) = run.stdout.cut_text("\nThe given steps need other limits (") else {
+    expect run.exit_code == 0
+    return
+  }
+
+  advice = ending.strip_suffix(").\n") else panic("the advice should be the last line")
+  expect run.exit_code == 1 and run_command("{command} {advice}").exit_code == 0
+
+  words = advice.split(' ').list()
+  for at in 0..words.size by 2 {
+    (option, value) = (words[at], words[at + 1])
+    expect run_command("{command} {advice} {option} {tightened(option, value)}").exit_code == 1
+    expect run_command("{command} {advice.replace("{option} {value}", "")}").exit_code == 1
+  }
+}
+
+test "a failed check of given steps ends with just the options that pass it, and no tighter" (
+  rows: SmallRows,
+  steps: GivenSteps,
+  header: SmallSize,
+  percent: u8,
+  min_group: SmallCount,
+  cap: SmallCap?,
+  room: SmallSize?,
+) with scenarios {
+  var limits = "--header {header} --ceiling {percent}% --min-group {min_group}"
+  if cap is some(most) { limits += " --max-steps {most}" }
+  if limit_above(rows, header, room) is some(limit) { limits += " --upload-limit {limit}" }
+
+  with_tool(() => {
+    write_file("drawn.csv", "size,count\n{rows.map(row => "{row.0},{row.1}\n").join("")}")
+    write_file("live.csv", "pad_to\n{steps.map(step => "{step}\n").join("")}")
+    expect_exact_advice_for_given("drawn.csv --steps live.csv {limits}")
+  })
+}
+
+test "the advice for the given steps can be followed when its numbers are large" with scenarios {
+  steps = List.filled_by(1001, step => "{step * 2}\n").join("")
+  rows = List.filled_by(1001, step => "{step * 2},1000\n").join("")
+  command = "huge.csv --steps live.csv --ceiling 0B --min-group 1001 --max-steps 1"
+  with_tool(() => {
+    write_file("huge.csv", "size,count\n{rows}2305843009213693953,1000\n")
+    write_file("live.csv", "pad_to\n{steps}")
+    expect run_command(command).stdout
+      .ends_with("(--ceiling 2305843009213693951000B --min-group 1000 --max-steps 1002).\n")
+    expect_exact_advice_for_given(command)
   })
 }

@@ -1,8 +1,6 @@
 import ./comparison { Design }
 import ./rounding { Boundaries }
-import ./samples { SmallCount, SmallRows, SmallSize, generated_tally, limit_above }
-
-type GivenSteps = List<SmallSize> where 1 <= it.size <= 5
+import ./samples { GivenSteps, SmallCount, SmallRows, SmallSize, generated_tally, limit_above }
 
 fn boundaries_of(steps: GivenSteps) -> Boundaries {
   Set.of(steps).keys().sorted().map(step => step)

@@ -16,6 +16,7 @@ pub type SmallSize = Int where 0 <= it <= 70
 pub type SmallCount = Int where 1 <= it <= 12
 pub type SmallCap = Int where 1 <= it <= 6
 pub type SmallRows = List<(SmallSize, SmallCount)> where 1 <= it.size <= 9
+pub type GivenSteps = List<SmallSize> where 1 <= it.size <= 5
 
 pub fn generated_tally(rows: SmallRows) -> Tally {
   Tally(rows.map(((size, count)) => Entry { size, count }))

@@ -104,6 +104,15 @@ def check_report(tally, percent, min_group, header, cap=None, given=None, limit=
     assert conclusion.splitlines()[0] == first_line
     passes = "given" in accepted if given else accepted
     assert run.returncode == (0 if passes else 1)
+    if given and not passes:
+        steps, smallest, _thin, overhead = numbers(plans["given"][:4])
+        options = [f"--ceiling {overhead}B"] * (overhead * 100 > original * percent)
+        options += [f"--min-group {smallest}"] * (smallest < min_group)
+        options += [f"--max-steps {steps}"] * (cap is not None and steps > cap)
+        assert conclusion.endswith(f"\nThe given steps need other limits ({' '.join(options)}).\n")
+    else:
+        assert "given steps" not in conclusion
+
     return run.returncode
 
 
