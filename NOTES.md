@@ -21,6 +21,8 @@
 9. Padding never takes an upload, with its header, past my upload limit.
 10. The figures, verdicts and advice are exact for the sizes that will really be sent.
 11. The sentence under a boundary table is true of every size above its last row that can be sent.
+12. With the options that the report's last line says the given steps need, `given` is accepted. With
+    one byte less, one file more or one step fewer in any of them, it isn't.
 
 ## Other rules
 - Headers count against the ceiling, and a percentage is of the original bytes alone.
@@ -60,6 +62,6 @@
   of both custom plans. `given` comes last there, in the comparison and in the `Accepted:` line.
 - If the tally has fewer files than the minimum group, `least-waste` is one thin step. If no plan
   within the cap is within the ceiling, `most-cover` is the cheapest within the cap.
-- Advice is only given if no plan is accepted. The advised ceiling and group are for the cap that was
-  given, and a cap is advised only if raising it alone would give an accepted plan.
+- Advice on getting some plan accepted is only given if none is. Its ceiling and group are for the cap
+  that was given, and a cap is advised only if raising it alone would give an accepted plan.
 - 20,000 different sizes with a cap of 100 take a few seconds at most.

@@ -117,7 +117,11 @@ Here one file has outgrown the last step, so the report begins with:
     Larger sizes round up to a power of two.
 
 With `--steps`, the exit code is 0 if `given` is accepted and 1 if it isn't, whatever the other
-plans' verdicts, so a script can watch it.
+plans' verdicts, so a script can watch it. If it isn't accepted, the report's last line names each
+limit that it fails, with the tightest value that it would meet, in the order `--ceiling` (in
+bytes), `--min-group`, `--max-steps`. Here that's:
+
+    The given steps need other limits (--min-group 1 --max-steps 4).
 
 Steps without files aren't listed or counted. If the largest given step is above the table's last
 row, the sentence under the table names it:
@@ -148,10 +152,14 @@ above the highest step before it's padded, since no plan could get that file sen
 ## What's proved
 These hold for every tally and all limits, in any run that doesn't crash or run out of memory. The
 proofs start once the CSV and the options are parsed. They end at the numbers behind the report, and
-of its text, they cover only the `Accepted:` line and the advised options.
+of its text, they cover only the `Accepted:` line, the options that are advised if no plan is
+accepted, and whether there's a line of advice for the given steps.
 
 - **Padding.** A padded size is never smaller than the original, and padding it again changes
   nothing. A file goes to the lowest step that can hold it.
+- **Larger sizes.** Under a custom or given plan, the powers of two take over above the step that's
+  chosen for the sentence below its table, or above the last row if none is, up to any highest step.
+  Finding the last row and wording the sentence are only tested.
 - **The upload limit.** In every plan, padding never takes an upload, with its header, past the
   limit. A file goes to the plan's own step or to the highest step, whichever is lower, and the
   figures, verdicts and advice are for those sizes. The limit refuses a tally exactly when one of its
@@ -182,6 +190,10 @@ of its text, they cover only the `Accepted:` line and the advised options.
   accepted, and the minimum group is the largest, each with the other options left as they are. That
   plan needn't be `given`. The report spells out each as an option, and `--ceiling` reads any such
   ceiling back as the same number.
+- **The advice for the given steps is exact.** The report ends with it exactly when `given` isn't
+  accepted. The limits behind it get `given` accepted, and differ from yours in just those that it
+  fails. Each of those is its overhead, its smallest group or its number of steps, so none could be
+  tighter. Spelling them out as options is only tested.
 - **The exit code.** Once the options and the files are read, it's 0 if any steps could meet the
   limits and 1 if none could. With `--steps` or `--export`, it's 0 or 1 by that plan's verdict
   alone. It's 3 if the output couldn't be written, and 2 for a refused tally or steps file.
@@ -197,6 +209,8 @@ of its text, they cover only the `Accepted:` line and the advised options.
   numbers and on 300 small tallies, with and without a cap, given steps and an upload limit. Other
   tests follow the printed advice on drawn tallies, and try one byte less, one file more and one step
   fewer.
+- That the sentence under a table is true. A test pads larger sizes as its reader would, and compares
+  them with the plan, on drawn tallies, steps and upload limits.
 - That the upload limit and the highest step are printed right.
 - The text of an export, and that it's read back as the same rows. test/readme.py runs the export
   that's shown above, and checks that the steps in use survive one that fails.

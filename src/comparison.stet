@@ -4,11 +4,11 @@ part proofs/comparison
 import ./limits { GroupSize, Limits, StepCap }
 import ./optimizer
 import ./plan {
-  Plan, can_be_met, gives_cover, header_bytes, is_affordable, is_cheapest_cover, is_within_reach,
-  meets_limits, padding_on, padding_alike_measures_alike,
+  Plan, can_be_met, fits_cap, gives_cover, header_bytes, is_affordable, is_cheapest_cover,
+  is_within_reach, meets_limits, overhead_on, padding_on, padding_alike_measures_alike, steps_used,
 }
 import ./rounding { Boundaries, Digits, Rounding }
-import ./tally { Tally }
+import ./tally { Entry, Tally }
 
 // The two cheapest designs are chosen from the steps that are within the cap.
 pub type Design =
@@ -326,6 +326,43 @@ pub fn Comparison.lowest_cap(self) -> StepCap? {
   if not uncapped.verdict.is_accepted() { return none }
 
   fewest_affordable_steps(@tally, @limits, uncapped.used_steps)
+}
+
+// The rounding meets `needed`, which only loosens the limits that it fails, and those no further
+// than it has to.
+spec fn are_needed(needed: Limits, limits: Limits, entries: [Entry], rounding: Rounding) -> Bool {
+  meets_limits(entries, rounding, needed)
+    and needed.header == limits.header
+    and needed.upload_limit == limits.upload_limit
+    and (needed.ceiling == limits.ceiling) == is_affordable(entries, rounding, limits)
+    and (needed.min_group == limits.min_group) == gives_cover(entries, rounding, limits.min_group)
+    and (needed.max_steps == limits.max_steps) == fits_cap(entries, rounding, limits.max_steps)
+    and (needed.ceiling == limits.ceiling
+      or (needed.ceiling is :bytes(bytes)
+        and bytes == overhead_on(entries, rounding, limits.header)))
+    and (needed.min_group == limits.min_group
+      or not gives_cover(entries, rounding, needed.min_group + 1))
+    and (needed.max_steps == limits.max_steps
+      or (needed.max_steps is some(cap) and cap == steps_used(entries, rounding)))
+}
+
+// The limits that would get the given steps accepted. It's none unless they're given and fail.
+pub fn Comparison.limits_for_given(self) -> Limits? {
+  claim (result is none) == (@given is none or @should_pass())
+  claim if result is some(needed) and @given is some(given) {
+    are_needed(needed, @limits, @tally.entries, given.plan.rounding)
+  }
+
+  plan = (try @given).plan
+  verdict = plan.verdict
+  if verdict.is_accepted() { return none }
+
+  Limits {
+    ..@limits,
+    ceiling: if verdict.is_within_ceiling { @limits.ceiling } else { :bytes(plan.overhead) },
+    min_group: if verdict.has_cover { @limits.min_group } else { plan.smallest_group },
+    max_steps: if verdict.is_within_cap { @limits.max_steps } else { plan.used_steps },
+  }
 }
 
 // The custom plans, and the plan with the most cover of those by digits that are within the

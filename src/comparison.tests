@@ -5,7 +5,7 @@ import ./samples {
   SmallCap, SmallCount, SmallRows, SmallSize, generated_tally, limit_above, plain_rows, small_tally,
   tally_of,
 }
-import ./tally { Entry, max_size }
+import ./tally { max_size }
 
 fn verdicts(ceiling: Int, min_group: GroupSize) -> List<Text> {
   comparison = Comparison(small_tally(), Limits { header: 4, ceiling: :bytes(ceiling), min_group })

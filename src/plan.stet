@@ -1,7 +1,7 @@
 // Measures a rounding on a tally, and judges it. Every design is judged by this same code.
 part proofs/plan
 
-import ./limits { Limits, StepCap }
+import ./limits { GroupSize, Limits, StepCap }
 import ./rounding { Rounding, Scale, padding_again_changes_nothing, padding_keeps_order }
 import ./tally { Entry, FileCount, FileSize, Tally, max_size }
 
@@ -12,7 +12,7 @@ pub data Step { size: FileSize, files: FileCount, padding: i128 } where padding 
 pub type Plan {
   pub readonly rounding: Rounding,
   pub readonly used_steps: Int,
-  pub readonly smallest_group: Int,
+  pub readonly smallest_group: GroupSize,
   pub readonly thin_steps: Int,
   pub readonly exposed_files: Int,  // The files in thin steps.
   pub readonly padding: i128,

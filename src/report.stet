@@ -108,6 +108,25 @@ fn conclusion(comparison: Comparison) -> Text {
   "Accepted: {names.join(", ")}\n"
 }
 
+fn changed_options(limits: Limits, needed: Limits) -> List<Text> {
+  var options = List<Text>()
+  if needed.ceiling != limits.ceiling { options.push("--ceiling {needed.ceiling}") }
+  if needed.min_group != limits.min_group { options.push("--min-group {needed.min_group}") }
+  if needed.max_steps != limits.max_steps and needed.max_steps is some(cap) {
+    options.push("--max-steps {cap}")
+  }
+
+  options
+}
+
+// The other advice gets some plan accepted, but the exit code goes by the given steps alone.
+fn advice_for_given(comparison: Comparison) -> Text {
+  claim result.is_empty() == (comparison.limits_for_given() is none)
+
+  needed = comparison.limits_for_given() else return ""
+  "The given steps need other limits ({changed_options(comparison.limits, needed).join(" ")}).\n"
+}
+
 // Says how to pad the sizes that a boundary table leaves out.
 fn rule_for_other_sizes(rounding: Rounding, last_row: FileSize) -> Text {
   ending = rounding.highest_step.map(step => ", but not past {number(step)}.") else "."
@@ -154,13 +173,13 @@ pub fn render(comparison: Comparison, shown: [Candidate]) -> Text {
     if candidate.design is :given { comparison.given?.plan.rounding == candidate.plan.rounding }
   }
 
-  claim result.ends_with(conclusion(comparison))
+  claim result.ends_with(conclusion(comparison) + advice_for_given(comparison))
 
   tally = comparison.tally
   limits = comparison.limits
   var sections = shown.map(candidate => boundary_table(tally, limits, candidate))
   sections.push(inputs(tally, limits))
   sections.push(comparison_table(tally, comparison.all()))
-  sections.push(conclusion(comparison))
+  sections.push(conclusion(comparison) + advice_for_given(comparison))
   sections.join("\n")
 }
