@@ -1107,3 +1107,16 @@ test "the advice for the given steps can be followed when its numbers are large"
     expect_exact_advice_for_given(command)
   })
 }
+
+test "a whole number that's too large is refused with its column's range" with scenarios {
+  counts = "must be a whole number from 0 to 9223372036854775807"
+  file_sizes = "must be a whole number from 0 to 4611686018427387904"
+  with_tool(() => {
+    expect run_command("- {options}", input: "size,count\n1,9223372036854775808\n")
+      == refusal("count: {counts}, on line 2")
+    expect run_command("- {options}", input: "size,count\n18446744073709551615,1\n")
+      == refusal("size: {file_sizes}, on line 2")
+    expect run_command("sizes.csv {options} --steps -", input: "pad_to\n250\n1{"0".repeat(45)}\n")
+      == refusal("the steps file: pad_to: {file_sizes}, on line 3")
+  })
+}
