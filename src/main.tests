@@ -1120,3 +1120,25 @@ test "a whole number that's too large is refused with its column's range" with s
       == refusal("the steps file: pad_to: {file_sizes}, on line 3")
   })
 }
+
+test "any whole number above a column's range is refused with the column, the range and the line" (
+  excess: u64,
+  zeros: u8,
+  good_rows: u8,
+) with scenarios {
+  (column, largest, input, header, row) = each(
+    ("size", "4611686018427387904", "-", "size,count", "N,1"),
+    ("count", "9223372036854775807", "-", "size,count", "1,N"),
+    ("pad_to", "4611686018427387904", "sizes.csv --steps -", "pad_to", "N"),
+  )
+  digits = "{i128.parse(largest) + 1 + excess}"
+  before = "{header}\n" + "{row.replace("N", "1")}\n".repeat(good_rows)
+  with_tool(() => {
+    // The CSV library takes a sign, spaces, quotes and a fraction of 0 too.
+    for number in [digits, digits + "0".repeat(zeros), " +{digits} ", "\"{digits}.0\""] {
+      run = run_command("{input} {options}", input: before + row.replace("N", number))
+      expect run.exit_code == 2 and run.stdout == "" and run.stderr.contains(" {column}: must be ")
+      expect run.stderr.ends_with(" 0 to {largest}, on line {Int(good_rows) + 2}\n")
+    }
+  })
+}

@@ -149,6 +149,9 @@ assert check_report(extremes, percent=500, min_group=2, header=0, limit=2**62) =
 assert check_report(extremes[:2], percent=500, min_group=2, header=1, given=[0], limit=2**62) == 0
 assert check_report(extremes, percent=500, min_group=2, header=2**62, limit=2**62) == 2
 
+too_long = run_on([(1, 1), (1, "9" * 10_000_000)], percent=5, min_group=1, header=0, cap=None)
+assert too_long.returncode == 2 and too_long.stderr.endswith(f" 0 to {2**63 - 1}, on line 3\n")
+
 for _ in range(300):
     small = [(rng.getrandbits(rng.randint(1, 12)), rng.randint(1, 5)) for _ in range(rng.randint(1, 12))]
     limits = rng.randint(0, 60), rng.randint(1, 10), rng.randint(0, 8)
