@@ -363,7 +363,11 @@ test "says what's wrong with a tally" with scenarios {
     expect run_command("gone.csv {options}") == refusal(`"gone.csv": no such file or folder`)
     expect run_command("- {options}", input: "size,count\n") == refusal("the tally has no files")
     expect run_command("- {options}", input: "size,count\n90,3\n1k,2\n")
-      == refusal("size: must be a whole number, on line 3")
+      == refusal("size: must be a whole number from 0 to 4611686018427387904, on line 3")
+    expect run_command("- {options}", input: "size,count\n90,\n")
+      == refusal("count: is empty, but must be a whole number, on line 2")
+    expect run_command("- {options}", input: "size\n90\n")
+      == refusal("count: there's no column with this name, on line 1")
   })
 }
 
@@ -512,7 +516,10 @@ test "given steps decide the exit code, though other plans are accepted" with sc
 test "says what's wrong with a steps file" with scenarios {
   (contents, complaint) = each(
     ("pad_to\n", "it has no rows"),
-    ("pad_to\n120\n1k\n", "pad_to: must be a whole number, on line 3"),
+    (
+      "pad_to\n120\n1k\n",
+      "pad_to: must be a whole number from 0 to 4611686018427387904, on line 3",
+    ),
   )
   with_tool(() => {
     write_file("live.csv", contents)

@@ -2,7 +2,7 @@
 import csv
 import ./records
 import ./rounding { Boundaries }
-import ./tally { FileSize }
+import ./tally { FileSize, max_size }
 
 data Row { pad_to: FileSize }
 
@@ -44,7 +44,7 @@ pub fn parse(text: Str) -> Boundaries {
 
   claim every csv.decode_with<Row>(_, _, _, _) returned rows { succeeds == (rows.size > 0) }
 
-  rows = records.parse<Row>(text)
+  rows = records.parse<Row>(text, _ => max_size)
   if rows.is_empty() { fail NoSteps {} }
   boundaries_of(rows)
 }

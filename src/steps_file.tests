@@ -1,5 +1,3 @@
-import ./tally { max_size }
-
 test "steps may be in any order, and repeat" {
   expect parse("pad_to\n250\n0\n4611686018427387904\n250\n") == [0, 250, max_size]
 }

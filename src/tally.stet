@@ -4,6 +4,7 @@ import ./records
 
 // This is the largest power of two in an Int, so no rounding takes a size past it.
 pub const max_size = 1 << 62
+const max_count = Int.max_value()
 
 pub type FileSize = Int where 0 <= it <= max_size
 pub type FileCount = Int where 0 <= it
@@ -79,7 +80,7 @@ pub fn Tally.parse(text: Str) -> Tally {
     succeeds == (1 <= rows.sum(row => row.count) <= Int.max_value())
   }
 
-  Tally(records.parse<Entry>(text))
+  Tally(records.parse<Entry>(text, column => if column == "size" { max_size } else { max_count }))
 }
 
 pub fn Tally.largest_size(self) -> FileSize {
