@@ -1149,3 +1149,16 @@ test "any whole number above a column's range is refused with the column, the ra
     }
   })
 }
+
+test "the help says that - is standard input, and never output" with scenarios {
+  with_tool(() => {
+    run = run_command(each("--help", "-h"))
+    expect run.exit_code == 0 and run.stderr == ""
+    expect run.stdout.starts_with("usage: padplan [options] TALLY\n")
+    expect run.stdout.ends_with("\n  -h, --help\n") and not run.stdout.contains("output")
+    for name in ["TALLY", "--steps"] {
+      line = run.stdout.lines().first_where(line => line.starts_with("  {name} ")) else ""
+      expect line.count("- for standard input") == 1
+    }
+  })
+}

@@ -35,6 +35,8 @@ expect_text out 'least-waste, most-cover, given'
 if [ -w /dev/full ]; then
   expect_exit 3 sh -c '"$PROGRAM" in --ceiling 30B --min-group 5 > /dev/full'
   expect_exit 3 sh -c '"$PROGRAM" in --ceiling 30B --min-group 5 --export most-cover > /dev/full'
+  expect_exit 3 sh -c '"$PROGRAM" --help > /dev/full'
+  expect_exit 3 sh -c '"$PROGRAM" -h > /dev/full'
 fi
 
 expect_exit 2 "$PROGRAM" missing --ceiling 30B --min-group 5
