@@ -201,6 +201,11 @@ fn main() -> u8 {
     result == 2
   }
 
+  // Output that's lost any other way would exit with 101. The cli library only prints the help.
+  claim never uses Console except [io.write_stdout, cli.read, cli.report]
+  claim before cli.read<Options>(prints_help: prints) { not prints }
+  claim before cli.report(refusal) { refusal.reason is not :help }
+
   options = cli.read<Options>("padplan") catch e { return cli.report(e) }
   tally = read_tally(options.tally.path()) catch e {
     return io.report(bad_input, "padplan: {system.unquoted_line(e.message)}")
