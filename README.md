@@ -196,7 +196,8 @@ accepted, and whether there's a line of advice for the given steps.
   tighter. Spelling them out as options is only tested.
 - **The exit code.** Once the options and the files are read, it's 0 if any steps could meet the
   limits and 1 if none could. With `--steps` or `--export`, it's 0 or 1 by that plan's verdict
-  alone. It's 3 if the output couldn't be written, and 2 for a refused tally or steps file.
+  alone. It's 2 for a refused tally or steps file. It's 3 whenever the output couldn't be written,
+  even if that's the help.
 - **Nothing overflows.** In padplan's own code, every total fits and every index is in range.
 
 `stet prove --list-claims` lists the claims, and most of their lemmas are in src/proofs/.

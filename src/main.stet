@@ -136,6 +136,19 @@ fn export_steps(candidate: Candidate) -> u8 {
   0
 }
 
+fn print_help(lines: [LogLine]) -> u8 {
+  claim result == if io.write_stdout returned _ { 0 } else { 3 }
+
+  // The cli library says this of any option that takes a dash, but padplan only reads its files.
+  help =
+    lines.map(line => "{line}\n").join("").replace("standard input or output", "standard input")
+  io.write_stdout(help) catch e {
+    return io.report(lost_output, "padplan: the help is incomplete: {e}")
+  }
+
+  0
+}
+
 fn main() -> u8 {
   // Input that isn't refused gets a report or an export, for the files and limits that were given.
   claim cli.read<Options> failed _ or read_tally called
@@ -163,7 +176,8 @@ fn main() -> u8 {
 
   claim before io.write_stdout(output) {
     (any report.render(_, _) returned text { output == text.bytes })
-      or any steps_file.render(_) returned text { output == text.bytes }
+      or (any steps_file.render(_) returned text { output == text.bytes })
+      or cli.read<Options> failed _  // This is the help.
   }
 
   claim before report.render(compared, _) {
@@ -206,7 +220,10 @@ fn main() -> u8 {
   claim before cli.read<Options>(prints_help: prints) { not prints }
   claim before cli.report(refusal) { refusal.reason is not :help }
 
-  options = cli.read<Options>("padplan") catch e { return cli.report(e) }
+  options = cli.read<Options>("padplan", prints_help: false) catch e {
+    return if e.reason is :help { print_help(e.help) } else { cli.report(e) }
+  }
+
   tally = read_tally(options.tally.path()) catch e {
     return io.report(bad_input, "padplan: {system.unquoted_line(e.message)}")
   }
