@@ -1,12 +1,5 @@
 # Notes
 
-## Open questions
-1. What about a file in the tally that's over the upload limit, with its header, before any padding?
-   The ticket sends every size that would round past the highest step to that step, but that would
-   shrink this file, against rule 1. The server would refuse it under any plan, so for now the tally
-   is refused, with exit code 2 and the size of its largest file. The alternatives are to report
-   such files unpadded, or to leave them out of the figures, which rule 5 would have to allow.
-
 ## Rules that must always hold
 1. A padded size is never smaller than the original.
 2. Padding a padded size changes nothing.
