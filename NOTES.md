@@ -36,7 +36,7 @@
 - A steps file is read as a tally is, with exactly one `pad_to` column and at least one row. Its
   steps are 0 to 2^62, in any order, and may repeat. A complaint about it says `steps`.
 - A size, a count or a step that's too large, however long, is refused with its column, its range
-  without commas and its line. So is text that isn't a whole number.
+  without commas and its line. Text such as `1k` or `1.5` gets the same words.
 - A step with no files isn't thin, and isn't listed or counted, even against the cap. A power of two
   that takes files above the last given step counts like any other.
 - If the largest given step is above the table's last row, the sentence names it, even if it's above

@@ -124,7 +124,7 @@ bytes), `--min-group`, `--max-steps`. Here that's:
     The given steps need other limits (--min-group 1 --max-steps 4).
 
 Steps without files aren't listed or counted. If the largest given step is above the table's last
-row, the sentence under the table names it:
+row, and larger files can be sent, the sentence under the table names it:
 
     Larger sizes round up to the next given step, or above 1,000 to a power of two.
 

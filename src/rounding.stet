@@ -95,7 +95,8 @@ pub fn Rounding.start_of(self, step: FileSize) -> FileSize {
   step.partition_point(size => @pad(size) < step)
 }
 
-// The largest custom step, unless every size above `last` that can be sent is past all of them.
+// The largest custom step, if it's above the step `last`. It's none if `last` is the highest step,
+// since nothing larger can be sent.
 pub fn Rounding.largest_step_above(self, last: FileSize) -> FileSize? {
   spec powers_of_two = Rounding { scale: :leading_digits(1), highest_step: @highest_step }
 
