@@ -2,8 +2,7 @@ import random
 import ./exhaustive { Rows, all_outcomes }
 import ./limits { Percent }
 import ./samples {
-  SmallCap, SmallCount, SmallRows, SmallSize, generated_tally, limit_above, plain_rows, small_tally,
-  tally_of,
+  SmallCap, SmallCount, SmallRows, SmallSize, limit_above, plain_rows, small_tally, tally_of,
 }
 import ./tally { max_size }
 
@@ -40,7 +39,7 @@ test "the digits don't run out on the longest size" {
 }
 
 fn expect_best_plans(rows: Rows, limits: Limits) {
-  tally = Tally(rows.map(((size, count)) => Entry { size, count }))
+  tally = tally_of(rows)
   comparison = Comparison(tally, limits)
   allowance = match limits.ceiling {
     :bytes(bytes) => bytes
@@ -96,7 +95,7 @@ test "an upload limit leaves the custom plans their steps, and no others do bett
   limits = Limits { ..unlimited, upload_limit: limit_above(rows, header, each(0, room)) }
   expect_best_plans(plain_rows(rows), limits)
 
-  tally = generated_tally(rows)
+  tally = tally_of(rows)
   for design in [Design.least_waste, :most_cover] {
     expect Candidate(design, tally, limits).plan.rounding == Rounding {
       scale: Candidate(design, tally, unlimited).plan.rounding.scale,
@@ -143,7 +142,7 @@ test "no number of digits that's left out would be accepted and save a byte" (
   max_steps: SmallCap?,
   room: SmallSize?,
 ) {
-  tally = generated_tally(rows)
+  tally = tally_of(rows)
   upload_limit = limit_above(rows, 0, room)
   limits = Limits { header: 0, ceiling: :bytes(ceiling), min_group, max_steps, upload_limit }
   listed = digit_candidates(tally, limits)

@@ -1,6 +1,8 @@
 // These tests run the real main on a simulated machine.
 import server/scenarios { CommandResult, run_command, write_file }
-import ./samples { GivenSteps, SmallCap, SmallCount, SmallRows, SmallSize, WideRows, limit_above }
+import ./samples {
+  GivenSteps, SmallCap, SmallCount, SmallRows, SmallSize, WideRows, limit_above, tally_csv,
+}
 
 const sizes = "size,count\n90,3\n100,2\n120,4\n130,1\n200,2\n250,3\n"
 
@@ -301,7 +303,7 @@ test "the printed advice works, and one byte less or one file more doesn't" (
   min_group = 1 + files * (eighths % 9) / 8
   ceiling = if is_percentage { "{amount}%" } else { "{amount}B" }
   with_tool(() => {
-    write_file("drawn.csv", "size,count\n{rows.map(row => "{row.0},{row.1}\n").join("")}")
+    write_file("drawn.csv", tally_csv(rows))
     expect_exact_advice(files, header, ceiling, min_group, none)
   })
 }
@@ -314,7 +316,7 @@ test "the printed advice works under a cap, and one step fewer doesn't" (
   cap: SmallCap,
 ) with scenarios {
   with_tool(() => {
-    write_file("drawn.csv", "size,count\n{rows.map(row => "{row.0},{row.1}\n").join("")}")
+    write_file("drawn.csv", tally_csv(rows))
     expect_exact_advice(
       rows.sum(row => i128(row.1)),
       Int(header),
@@ -568,7 +570,7 @@ test "exported steps come back with the same table and figures" (
   }
 
   with_tool(() => {
-    write_file("drawn.csv", "size,count\n{rows.map(row => "{row.0},{row.1}\n").join("")}")
+    write_file("drawn.csv", tally_csv(rows))
     planned = run_command("drawn.csv {limits} --show {plan}")
     exported = run_command("drawn.csv {limits} --export {plan}")
     expect exported.exit_code == planned.exit_code
@@ -1096,7 +1098,7 @@ test "a failed check of given steps ends with just the options that pass it, and
   if limit_above(rows, header, room) is some(limit) { limits += " --upload-limit {limit}" }
 
   with_tool(() => {
-    write_file("drawn.csv", "size,count\n{rows.map(row => "{row.0},{row.1}\n").join("")}")
+    write_file("drawn.csv", tally_csv(rows))
     write_file("live.csv", "pad_to\n{steps.map(step => "{step}\n").join("")}")
     expect_exact_advice_for_given("drawn.csv --steps live.csv {limits}")
   })

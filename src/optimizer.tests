@@ -2,7 +2,7 @@ import random
 import ./exhaustive { all_outcomes }
 import ./limits { Limits }
 import ./plan { Plan }
-import ./samples { SmallCap, SmallRows, generated_tally, plain_rows, small_tally, tally_of }
+import ./samples { SmallCap, SmallRows, plain_rows, small_tally, tally_of }
 import ./tally { Entry, max_size }
 
 test "from a step for each size to one step for all" {
@@ -43,7 +43,7 @@ test "no steps within the cap give the same cover for less, or start earlier for
   choice: u8,
   max_steps: SmallCap?,
 ) {
-  tally = generated_tally(rows)
+  tally = tally_of(rows)
   min_group = 1 + Int(choice) % tally.files
   for group in [1, min_group] {
     best = all_outcomes(plain_rows(rows))

@@ -1,7 +1,6 @@
 import ./limits { GroupSize, Percent }
 import ./samples {
-  SmallCap, SmallCount, SmallRows, SmallSize, files_in, generated_tally, limit_above, small_tally,
-  tally_of,
+  SmallCap, SmallCount, SmallRows, SmallSize, files_in, limit_above, small_tally, tally_of,
 }
 import ./tally { max_size }
 
@@ -60,7 +59,7 @@ test "agrees with padding one file at a time" (
     upload_limit: limit_above(rows, header, room),
   }
 
-  plan = Plan(generated_tally(rows), scale, limits)
+  plan = Plan(tally_of(rows), scale, limits)
 
   files = files_in(rows)
   unlimited = files.map(size => Rounding { scale }.pad(size) + header)

@@ -1,6 +1,6 @@
 import ./comparison { Design }
 import ./rounding { Boundaries }
-import ./samples { GivenSteps, SmallCount, SmallRows, SmallSize, generated_tally, limit_above }
+import ./samples { GivenSteps, SmallCount, SmallRows, SmallSize, limit_above, tally_of }
 
 fn boundaries_of(steps: GivenSteps) -> Boundaries {
   Set.of(steps).keys().sorted().map(step => step)
@@ -43,7 +43,7 @@ test "the sentence under a table is true of every larger size that can be sent" 
   min_group: SmallCount,
   room: SmallSize?,
 ) {
-  tally = generated_tally(rows)
+  tally = tally_of(rows)
   given = boundaries_of(steps)
   upload_limit = limit_above(rows, header, room)
   limits = Limits { header, ceiling: :percent(20), min_group, upload_limit }

@@ -1,9 +1,21 @@
 // Tallies for the tests of the other modules.
 import ./tally { Entry, FileCount, FileSize, Tally }
 
-// Each pair is a size and a count.
-pub fn tally_of(pairs: [(FileSize, FileCount)]) -> Tally {
-  Tally(pairs.map(((size, count)) => Entry { size, count }))
+// A list's items aren't converted from one range to another, so this lets a helper take the rows of
+// any of the types below.
+pub trait Whole { value(self) -> Int }
+
+pub Int is Whole {
+  fn value(self) -> Int { self }
+}
+
+// Each row is a size and a count.
+pub fn tally_of<S: Whole, C: Whole>(rows: [(S, C)]) -> Tally {
+  Tally(rows.map(((size, count)) => Entry { size: size.value(), count: count.value() }))
+}
+
+pub fn tally_csv<S: Shown, C: Shown>(rows: [(S, C)]) -> Text {
+  "size,count\n" + rows.map(((size, count)) => "{size},{count}\n").join("")
 }
 
 // This has 15 files, which add up to 2,230 bytes.
@@ -17,10 +29,6 @@ pub type SmallCount = Int where 1 <= it <= 12
 pub type SmallCap = Int where 1 <= it <= 6
 pub type SmallRows = List<(SmallSize, SmallCount)> where 1 <= it.size <= 9
 pub type GivenSteps = List<SmallSize> where 1 <= it.size <= 5
-
-pub fn generated_tally(rows: SmallRows) -> Tally {
-  Tally(rows.map(((size, count)) => Entry { size, count }))
-}
 
 pub fn plain_rows(rows: SmallRows) -> List<(Int, Int)> {
   rows.map(((size, count)) => (Int(size), Int(count)))

@@ -49,7 +49,7 @@ test "more columns change nothing, unless one is a second size or count" (
   if extras.any(extra => extra.name() is "size" | "count") {
     expect Tally.parse(text) fails csv.ParseError { line: 1, kind: :duplicate_column }
   } else {
-    expect Tally.parse(text) == Tally(rows.map(((size, count)) => Entry { size, count }))
+    expect Tally.parse(text) == tally_of(rows)
   }
 }
 
