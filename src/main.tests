@@ -1,5 +1,6 @@
 // These tests run the real main on a simulated machine.
 import server/scenarios { CommandResult, run_command, write_file }
+import ./printed { figures_of, number_after }
 import ./samples {
   GivenSteps, SmallCap, SmallCount, SmallRows, SmallSize, WideRows, limit_above, tally_csv,
 }
@@ -242,53 +243,64 @@ test "an advised cap of 1,000 or more has commas, but its option doesn't" with s
   })
 }
 
-// The number that follows these words in a report.
-fn number_after(words: Str, text: Str) -> i128? {
-  rest = try text.cut_text(words).1
-  i128.parse(rest.cut(' ').0.replace(",", "")) catch _ { panic("a number should follow") }
+// The value of an advised option, with one byte less, one file more or one step fewer.
+fn tightened(option: Str, value: Str) -> Text {
+  amount = i128.parse(value.trim_suffix("B"))
+  match option {
+    "--ceiling" => "{amount - 1}B"
+    "--min-group" => "{amount + 1}"
+    else => "{amount - 1}"
+  }
 }
 
-// The value that a report advises for an option, just as it's printed.
-fn advised(option: Str, text: Str) -> Str? { (try text.cut_text("({option} ").1).cut(')').0 }
+// The command passes with the advised options, and fails if any one is tightened or left out. They
+// can simply be added to it, since the last of a repeated option counts.
+fn expect_just_enough(command: Str, advice: Str) {
+  expect run_command("{command} {advice}").exit_code == 0
 
-fn run_on_drawn(header: FileSize, ceiling: Str, min_group: i128, cap: i128?) -> CommandResult {
-  capped = if cap is some(steps) { " --max-steps {steps}" } else { "" }
-  run_command("drawn.csv --header {header} --ceiling {ceiling} --min-group {min_group}{capped}")
+  words = advice.split(' ').list()
+  for at in 0..words.size by 2 {
+    (option, value) = (words[at], words[at + 1])
+    expect run_command("{command} {advice} {option} {tightened(option, value)}").exit_code == 1
+    expect run_command("{command} {advice.replace("{option} {value}", "")}").exit_code == 1
+  }
 }
 
-fn expect_exact_advice(files: i128, header: FileSize, ceiling: Str, min_group: i128, cap: i128?) {
-  run = run_on_drawn(header, ceiling, min_group, cap)
+// The cap comes apart from the rest of the command, since no later option could lift it.
+fn expect_exact_advice(uncapped: Str, files: i128, min_group: i128, cap: i128?) {
+  command = uncapped + (cap.map(steps => " --max-steps {steps}") else "")
+  run = run_command(command)
   expect run.exit_code == if run.stdout.contains("\nAccepted: ") { 0 } else { 1 }
   if run.exit_code == 0 { return }
 
+  var advice = List<Text>()
   if number_after("need a ceiling of ", run.stdout) is some(bytes) {
-    expect advised("--ceiling", run.stdout) == "{bytes}B"
-    expect run_on_drawn(header, "{bytes}B", min_group, cap).exit_code == 0
-    expect run_on_drawn(header, "{bytes - 1}B", min_group, cap).exit_code == 1
+    advice.push("--ceiling {bytes}B")
   } else {
     expect number_after("The tally has only ", run.stdout) == files and files < min_group
   }
 
   if number_after("allows a minimum group of ", run.stdout) is some(group) {
-    expect advised("--min-group", run.stdout) == "{group}"
-    expect run_on_drawn(header, ceiling, group, cap).exit_code == 0
-    expect run_on_drawn(header, ceiling, group + 1, cap).exit_code == 1
+    advice.push("--min-group {group}")
   } else if number_after("No plan of at most ", run.stdout) is some(steps) {
     expect cap == steps
-    expect run_on_drawn(header, ceiling, 1, cap).exit_code == 1
-    expect run_on_drawn(header, ceiling, 1, none).exit_code == 0
+    expect run_command("{command} --min-group 1").exit_code == 1
+    expect run_command("{uncapped} --min-group 1").exit_code == 0
   } else {
     expect run.stdout.ends_with("The headers alone are over this ceiling.\n")
-    expect run_on_drawn(header, ceiling, 1, none).exit_code == 1
-    expect run_on_drawn(0, ceiling, 1, none).exit_code == 0
+    expect run_command("{uncapped} --min-group 1").exit_code == 1
+    expect run_command("{uncapped} --min-group 1 --header 0").exit_code == 0
   }
 
   if number_after("These limits need ", run.stdout) is some(steps) {
-    expect advised("--max-steps", run.stdout) == "{steps}"
-    expect run_on_drawn(header, ceiling, min_group, steps).exit_code == 0
-    expect run_on_drawn(header, ceiling, min_group, steps - 1).exit_code == 1
+    advice.push("--max-steps {steps}")
   } else {
-    expect run_on_drawn(header, ceiling, min_group, none).exit_code == 1
+    expect run_command(uncapped).exit_code == 1
+  }
+
+  for option in advice {
+    expect run.stdout.contains("({option})")
+    expect_just_enough(command, option)
   }
 }
 
@@ -304,7 +316,8 @@ test "the printed advice works, and one byte less or one file more doesn't" (
   ceiling = if is_percentage { "{amount}%" } else { "{amount}B" }
   with_tool(() => {
     write_file("drawn.csv", tally_csv(rows))
-    expect_exact_advice(files, header, ceiling, min_group, none)
+    command = "drawn.csv --header {header} --ceiling {ceiling} --min-group {min_group}"
+    expect_exact_advice(command, files, min_group, cap: none)
   })
 }
 
@@ -317,13 +330,8 @@ test "the printed advice works under a cap, and one step fewer doesn't" (
 ) with scenarios {
   with_tool(() => {
     write_file("drawn.csv", tally_csv(rows))
-    expect_exact_advice(
-      rows.sum(row => i128(row.1)),
-      Int(header),
-      "{ceiling}B",
-      min_group,
-      i128(cap),
-    )
+    command = "drawn.csv --header {Int(header)} --ceiling {ceiling}B --min-group {min_group}"
+    expect_exact_advice(command, rows.sum(row => i128(row.1)), min_group, cap)
   })
 }
 
@@ -545,12 +553,6 @@ test "options that clash with --steps, or need it" with scenarios {
     expect run_command("- {options} --steps -", input: sizes)
       == refusal("the tally and --steps can't both be standard input (see --help)")
   })
-}
-
-// The cells after a plan's name in the comparison.
-fn figures_of(plan: Str, text: Str) -> Text? {
-  line = try text.lines().first_where(line => line.starts_with("{plan}  "))
-  line[plan.size..].words().list().join(" ")
 }
 
 test "exported steps come back with the same table and figures" (
@@ -1055,17 +1057,6 @@ test "the advice for the given steps leaves out a limit that they meet" with sce
   })
 }
 
-// The value of an advised option, with one byte less, one file more or one step fewer.
-fn tightened(option: Str, value: Str) -> Text {
-  amount = i128.parse(value.trim_suffix("B"))
-  match option {
-    "--ceiling" => "{amount - 1}B"
-    "--min-group" => "{amount + 1}"
-    else => "{amount - 1}"
-  }
-}
-
-// The advice is added to the command, since the last of a repeated option counts.
 fn expect_exact_advice_for_given(command: Str) {
   run = run_command(command)
   (_, some(ending)) = run.stdout.cut_text("\nThe given steps need other limits (") else {
@@ -1074,14 +1065,8 @@ fn expect_exact_advice_for_given(command: Str) {
   }
 
   advice = ending.strip_suffix(").\n") else panic("the advice should be the last line")
-  expect run.exit_code == 1 and run_command("{command} {advice}").exit_code == 0
-
-  words = advice.split(' ').list()
-  for at in 0..words.size by 2 {
-    (option, value) = (words[at], words[at + 1])
-    expect run_command("{command} {advice} {option} {tightened(option, value)}").exit_code == 1
-    expect run_command("{command} {advice.replace("{option} {value}", "")}").exit_code == 1
-  }
+  expect run.exit_code == 1
+  expect_just_enough(command, advice)
 }
 
 test "a failed check of given steps ends with just the options that pass it, and no tighter" (

@@ -1,15 +1,10 @@
 import ./comparison { Design }
+import ./printed { number_after }
 import ./rounding { Boundaries }
 import ./samples { GivenSteps, SmallCount, SmallRows, SmallSize, limit_above, tally_of }
 
 fn boundaries_of(steps: GivenSteps) -> Boundaries {
   Set.of(steps).keys().sorted().map(step => step)
-}
-
-// The number that follows these words, if they're there.
-fn number_after(words: Str, text: Str) -> Int? {
-  rest = try text.cut_text(words).1
-  rest.cut(' ').0.trim_suffix(".").replace(",", "").to_int() else panic("a number should follow")
 }
 
 fn next_with_digits(size: Int, digits: Int) -> Int {
@@ -21,7 +16,7 @@ fn next_with_digits(size: Int, digits: Int) -> Int {
 // What a reader pads a size to, going by the sentence under a table and their own steps file.
 fn padded_as_told(sentence: Str, given: Boundaries, size: Int) -> Int {
   step = if number_after("Other sizes also round up to ", sentence) is some(digits) {
-    next_with_digits(size, digits)
+    next_with_digits(size, Int(digits))
   } else if number_after("up to the next given step, or above ", sentence) is some(largest) {
     if size > largest {
       next_with_digits(size, 1)
@@ -33,7 +28,7 @@ fn padded_as_told(sentence: Str, given: Boundaries, size: Int) -> Int {
     next_with_digits(size, 1)
   }
 
-  min(step, number_after(", but not past ", sentence) else step)
+  min(step, Int(number_after(", but not past ", sentence) else step))
 }
 
 test "the sentence under a table is true of every larger size that can be sent" (
