@@ -1,10 +1,6 @@
 // These tests run the real main on a simulated machine. They cover the usual report and the help,
 // and command/ has a file for each other subject.
 import server/scenarios { CommandResult, run_command, write_file }
-import ./printed { figures_of, number_after }
-import ./samples {
-  GivenSteps, SmallCap, SmallCount, SmallRows, SmallSize, WideRows, limit_above, tally_csv,
-}
 
 pub const sizes = "size,count\n90,3\n100,2\n120,4\n130,1\n200,2\n250,3\n"
 
@@ -145,159 +141,6 @@ test "empty files have no percentage" with scenarios {
     expect run.exit_code == 0
     expect run.stdout.contains("\n\nTally:          1 file, 0 bytes\n")
     expect run.stdout.contains("most-cover       1         1     0         0      -  accepted\n")
-  })
-}
-
-test "--export prints a custom plan's steps in place of the report" with scenarios {
-  with_tool(() => {
-    expect run_command("sizes.csv {options} --export least-waste")
-      == CommandResult { stdout: "pad_to\n100\n120\n200\n250\n" }
-    expect run_command("sizes.csv {options} --export most-cover")
-      == CommandResult { stdout: "pad_to\n120\n250\n" }
-
-    write_file("round.csv", "size,count\n1000,2\n2000,2\n3000,2\n")
-    expect run_command("round.csv --ceiling 20% --min-group 2 --max-steps 2 --export least-waste")
-      == CommandResult { stdout: "pad_to\n1000\n3000\n" }
-  })
-}
-
-test "a plan that isn't accepted isn't exported" with scenarios {
-  with_tool(() => {
-    expect run_command("sizes.csv --ceiling 200B --min-group 2 --max-steps 2 --export most-cover")
-      == CommandResult {
-        exit_code: 1,
-        stderr: "padplan: most-cover isn't accepted: over ceiling\n",
-      }
-
-    expect run_command("sizes.csv --ceiling 0B --min-group 16 --export least-waste")
-      == CommandResult {
-        exit_code: 1,
-        stderr: "padplan: least-waste isn't accepted: over ceiling, thin\n",
-      }
-  })
-}
-
-test "--steps adds the plan given, which --show can name" with scenarios {
-  checked = """
-    given (accepted): 200 bytes of padding
-    From  Pad to  Files  Padding
-       0     120      9      130
-     121     200      3       70
-     201     250      3        0
-    Larger sizes round up to a power of two.
-
-    Tally:          15 files, 2,230 bytes
-    Headers:        4 bytes each, 60 in all
-    Ceiling:        446 bytes (20%) of padding and headers
-    Minimum group:  3 files
-    Most steps:     3
-
-    Plan         Steps  Smallest  Thin  Overhead     Share  Verdict
-    digits-1         2         6     0       518  23.2287%  over ceiling
-    digits-2         4         1     1       358  16.0539%  thin, too many steps
-    least-waste      3         5     0       230  10.3140%  accepted
-    most-cover       2         6     0       410  18.3857%  accepted
-    given            3         3     0       260  11.6592%  accepted
-
-    Accepted: least-waste, most-cover, given
-
-    """
-
-  with_tool(() => {
-    steps = "pad_to\n120\n200\n250\n"
-    expect run_command("sizes.csv {options} --max-steps 3 --steps - --show given", input: steps)
-      == CommandResult { stdout: checked }
-  })
-}
-
-test "given steps decide the exit code, though other plans are accepted" with scenarios {
-  outgrown = """
-    digits-1 (thin): 389 bytes of padding, 1 file without cover
-    From  Pad to  Files  Padding
-      17      32      3        6
-      65     128      7      171
-     257     512      1      212  thin
-    Other sizes also round up to 1 leading binary digit.
-
-    least-waste (accepted): 760 bytes of padding
-    From  Pad to  Files  Padding
-       0      30      3        0
-      31      95      3        0
-      96     300      5      760
-    Larger sizes round up to a power of two.
-
-    most-cover (accepted): 760 bytes of padding
-    From  Pad to  Files  Padding
-       0      30      3        0
-      31      95      3        0
-      96     300      5      760
-    Larger sizes round up to a power of two.
-
-    given (thin): 357 bytes of padding, 1 file without cover
-    From  Pad to  Files  Padding
-       0      40      3       30
-      61     120      7      115
-     257     512      1      212  thin
-    Larger sizes round up to a power of two.
-
-    Tally:          11 files, 1,115 bytes
-    Headers:        0 bytes each, 0 in all
-    Ceiling:        780 bytes (70%) of padding and headers
-    Minimum group:  3 files
-    Most steps:     3
-
-    Plan         Steps  Smallest  Thin  Overhead     Share  Verdict
-    digits-1         3         1     1       389  34.8879%  thin
-    least-waste      3         3     0       760  68.1615%  accepted
-    most-cover       3         3     0       760  68.1615%  accepted
-    given            3         1     1       357  32.0180%  thin
-
-    Accepted: least-waste, most-cover
-    The given steps need other limits (--min-group 1).
-
-    """
-
-  with_tool(() => {
-    write_file("next.csv", "size,count\n30,3\n95,3\n110,4\n300,1\n")
-    write_file("live.csv", "note,pad_to\nvideo,250\nsticker,40\nphoto,120\nvoice,60\nphoto,120\n")
-    limits = "next.csv --ceiling 70% --steps live.csv"
-    expect run_command("{limits} --min-group 3 --max-steps 3")
-      == CommandResult { exit_code: 1, stdout: outgrown }
-
-    // The power of two above the last step counts against the cap.
-    expect run_command("{limits} --min-group 1 --max-steps 3").exit_code == 0
-    expect run_command("{limits} --min-group 1 --max-steps 2").stdout
-      .contains("given (too many steps)")
-  })
-}
-
-test "exported steps come back with the same table and figures" (
-  rows: WideRows,
-  header: u8,
-  percent: u8,
-  eighths: u8,
-  cap: SmallCap,
-  room: u8?,
-) with scenarios {
-  plan = each("least-waste", "most-cover")
-  min_group = 1 + i128(rows.sum(row => row.1) - 1) * (eighths % 9) / 8
-  var limits = "--header {header} --ceiling {percent}% --min-group {min_group} --max-steps {cap}"
-  largest = rows.map(row => row.0).max() else panic("there's a row")
-  if room is some(bytes) and FileSize.of(largest + header + bytes) is some(limit) {
-    limits += " --upload-limit {limit}"
-  }
-
-  with_tool(() => {
-    write_file("drawn.csv", tally_csv(rows))
-    planned = run_command("drawn.csv {limits} --show {plan}")
-    exported = run_command("drawn.csv {limits} --export {plan}")
-    expect exported.exit_code == planned.exit_code
-    if exported.exit_code != 0 { return }
-
-    checked = run_command("drawn.csv {limits} --steps - --show given", input: exported.stdout)
-    expect checked.exit_code == 0 and exported.stdout.lines().size <= 1 + cap
-    expect checked.stdout.starts_with(planned.stdout.cut_text("Tally:").0.replace(plan, "given"))
-    expect figures_of("given", checked.stdout) == (figures_of(plan, planned.stdout) else "missing")
   })
 }
 
@@ -495,13 +338,6 @@ test "an upload limit that isn't reached is still named" with scenarios {
   })
 }
 
-test "an export doesn't add the highest step" with scenarios {
-  with_tool(() => {
-    expect run_command("sizes.csv {options} --max-steps 3 --upload-limit 300 --export least-waste")
-      == CommandResult { stdout: "pad_to\n100\n130\n250\n" }
-  })
-}
-
 test "an upload limit may leave room for only the header" with scenarios {
   (bytes, printed) = each((0, "0 bytes"), (1, "1 byte"))
   with_tool(() => {
@@ -509,70 +345,6 @@ test "an upload limit may leave room for only the header" with scenarios {
     run = run_command("- {limits}", input: "size,count\n0,1\n")
     expect run.exit_code == 0 and run.stdout.contains("\nUpload limit:   {printed}\n\n")
     expect run.stdout.contains("\nLarger sizes round up to a power of two, but not past 0.\n")
-  })
-}
-
-test "the sentence under given names a largest step that has no files" with scenarios {
-  named = """
-    given (accepted): 350 bytes of padding
-    From  Pad to  Files  Padding
-       0     120      9      130
-     121     250      6      220
-    Larger sizes round up to the next given step, or above 1,000 to a power of two.
-
-    Tally:          15 files, 2,230 bytes
-    Headers:        0 bytes each, 0 in all
-    Ceiling:        446 bytes (20%) of padding and headers
-    Minimum group:  3 files
-
-    Plan         Steps  Smallest  Thin  Overhead     Share  Verdict
-    digits-1         2         6     0       458  20.5382%  over ceiling
-    digits-2         4         1     1       298  13.3633%  thin
-    least-waste      4         3     0       100   4.4844%  accepted
-    most-cover       2         6     0       350  15.6951%  accepted
-    given            2         6     0       350  15.6951%  accepted
-
-    Accepted: least-waste, most-cover, given
-
-    """
-
-  limits = "--ceiling 20% --min-group 3"
-  with_tool(() => {
-    write_file("live.csv", "pad_to\n120\n250\n1000\n")
-    expect run_command("sizes.csv {limits} --steps live.csv --show given")
-      == CommandResult { stdout: named }
-  })
-}
-
-test "the largest given step is named even if it's above the highest step" with scenarios {
-  named = """
-    given (accepted): 350 bytes of padding
-    From  Pad to  Files  Padding
-       0     120      9      130
-     121     250      6      220
-    Larger sizes round up to the next given step, or above 1,000 to a power of two, but not past 800.
-
-    Tally:          15 files, 2,230 bytes
-    Headers:        4 bytes each, 60 in all
-    Ceiling:        446 bytes (20%) of padding and headers
-    Minimum group:  3 files
-    Upload limit:   804 bytes
-
-    Plan         Steps  Smallest  Thin  Overhead     Share  Verdict
-    digits-1         2         6     0       518  23.2287%  over ceiling
-    digits-2         4         1     1       358  16.0539%  thin
-    least-waste      4         3     0       160   7.1749%  accepted
-    most-cover       2         6     0       410  18.3857%  accepted
-    given            2         6     0       410  18.3857%  accepted
-
-    Accepted: least-waste, most-cover, given
-
-    """
-
-  with_tool(() => {
-    write_file("live.csv", "pad_to\n1000\n120\n400\n250\n")
-    expect run_command("sizes.csv {options} --upload-limit 804 --steps live.csv --show given")
-      == CommandResult { stdout: named }
   })
 }
 
