@@ -1,6 +1,6 @@
 // These tests run the real main on a simulated machine. They cover the usual report and the help,
 // and command/ has a file for each other subject.
-import server/scenarios { CommandResult, run_command, write_file }
+import server/scenarios { CommandResult, run_command }
 
 pub const sizes = "size,count\n90,3\n100,2\n120,4\n130,1\n200,2\n250,3\n"
 
@@ -58,6 +58,49 @@ test "reports on a file or standard input" with scenarios {
   })
 }
 
+test "reads an untidy tally, whose last line has no newline" with scenarios {
+  merged = """
+    digits-1 (thin): 724 bytes of padding, 1 file without cover
+    From  Pad to  Files  Padding
+      17      32      2        4
+      33      64      1       24  thin
+     513   1,024      4      696
+    Other sizes also round up to 1 leading binary digit.
+
+    least-waste (accepted): 220 bytes of padding
+    From  Pad to  Files  Padding
+       0      40      3       20
+      41     900      4      200
+    Larger sizes round up to a power of two.
+
+    most-cover (accepted): 220 bytes of padding
+    From  Pad to  Files  Padding
+       0      40      3       20
+      41     900      4      200
+    Larger sizes round up to a power of two.
+
+    Tally:          7 files, 3,500 bytes
+    Headers:        0 bytes each, 0 in all
+    Ceiling:        875 bytes (25%) of padding and headers
+    Minimum group:  2 files
+
+    Plan         Steps  Smallest  Thin  Overhead     Share  Verdict
+    digits-1         3         1     1       724  20.6858%  thin
+    least-waste      2         3     0       220   6.2858%  accepted
+    most-cover       2         3     0       220   6.2858%  accepted
+
+    Accepted: least-waste, most-cover
+
+    """
+
+  rows = "photo,2,900,a\r\nvoice,1,40,b\r\nvideo,0,5000,c\r\nphoto,1,900,d\r\nsticker,2,30,e\r\n"
+  untidy = "note,count,size,note\r\n{rows}photo,1,700,f"
+  with_tool(() => {
+    expect run_command("- --ceiling 25% --min-group 2", input: untidy)
+      == CommandResult { stdout: merged }
+  })
+}
+
 test "--show chooses the tables, even of a plan that isn't compared" with scenarios {
   chosen = """
     digits-4 (thin): 74 bytes of padding, 5 files without cover
@@ -80,6 +123,52 @@ test "--show chooses the tables, even of a plan that isn't compared" with scenar
   with_tool(() => {
     expect run_command("sizes.csv {options} --show digits-4 --show digits-1")
       == CommandResult { stdout: "{chosen}\n\n{summary}" }
+  })
+}
+
+test "every --show counts, up to digits-63, but only the last --ceiling does" with scenarios {
+  just_over = """
+    least-waste (over ceiling): 100 bytes of padding
+    From  Pad to  Files  Padding
+       0     100      5       30
+     101     120      4        0
+     121     200      3       70
+     201     250      3        0
+    Larger sizes round up to a power of two.
+
+    digits-63 (thin): 0 bytes of padding, 5 files without cover
+    From  Pad to  Files  Padding
+      90      90      3        0
+     100     100      2        0  thin
+     120     120      4        0
+     130     130      1        0  thin
+     200     200      2        0  thin
+     250     250      3        0
+    Other sizes also round up to 63 leading binary digits.
+
+    Tally:          15 files, 2,230 bytes
+    Headers:        4 bytes each, 60 in all
+    Ceiling:        159 bytes (7.1748%) of padding and headers
+    Minimum group:  3 files
+
+    Plan         Steps  Smallest  Thin  Overhead     Share  Verdict
+    digits-1         2         6     0       518  23.2287%  over ceiling
+    digits-2         4         1     1       358  16.0539%  over ceiling, thin
+    digits-3         6         1     3       230  10.3140%  over ceiling, thin
+    digits-4         6         1     3       134   6.0090%  thin
+    least-waste      4         3     0       160   7.1749%  over ceiling
+    most-cover       5         2     2       100   4.4844%  thin
+
+    No plan is accepted.
+    Groups of 3 files need a ceiling of 160 bytes (--ceiling 160B).
+    This ceiling allows a minimum group of 2 files (--min-group 2).
+
+    """
+
+  more = "--show least-waste --show digits-63 --ceiling 7.1748%"
+  with_tool(() => {
+    expect run_command("sizes.csv {options} {more}")
+      == CommandResult { exit_code: 1, stdout: just_over }
   })
 }
 
@@ -136,11 +225,39 @@ test "a cap that isn't reached only adds its line, even at 2^63 - 1" with scenar
 }
 
 test "empty files have no percentage" with scenarios {
+  no_share = """
+    digits-1 (accepted): 0 bytes of padding
+    From  Pad to  Files  Padding
+       0       0      1        0
+    Other sizes also round up to 1 leading binary digit.
+
+    least-waste (accepted): 0 bytes of padding
+    From  Pad to  Files  Padding
+       0       0      1        0
+    Larger sizes round up to a power of two.
+
+    most-cover (accepted): 0 bytes of padding
+    From  Pad to  Files  Padding
+       0       0      1        0
+    Larger sizes round up to a power of two.
+
+    Tally:          1 file, 0 bytes
+    Headers:        0 bytes each, 0 in all
+    Ceiling:        0 bytes (0%) of padding and headers
+    Minimum group:  1 file
+
+    Plan         Steps  Smallest  Thin  Overhead  Share  Verdict
+    digits-1         1         1     0         0      -  accepted
+    least-waste      1         1     0         0      -  accepted
+    most-cover       1         1     0         0      -  accepted
+
+    Accepted: digits-1, least-waste, most-cover
+
+    """
+
   with_tool(() => {
-    run = run_command("- --ceiling 0% --min-group 1", input: "size,count\n0,1\n")
-    expect run.exit_code == 0
-    expect run.stdout.contains("\n\nTally:          1 file, 0 bytes\n")
-    expect run.stdout.contains("most-cover       1         1     0         0      -  accepted\n")
+    expect run_command("- --ceiling 0% --min-group 1", input: "size,count\n0,1\n")
+      == CommandResult { stdout: no_share }
   })
 }
 

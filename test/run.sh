@@ -33,9 +33,13 @@ expect_exit 0 "$PROGRAM" - --ceiling 30B --min-group 5 --steps live < in
 expect_text out 'least-waste, most-cover, given'
 
 if [ -w /dev/full ]; then
+  full='"standard output": the disk is full'
   expect_exit 3 sh -c '"$PROGRAM" in --ceiling 30B --min-group 5 > /dev/full'
+  expect_text err "padplan: the report is incomplete: $full"
   expect_exit 3 sh -c '"$PROGRAM" in --ceiling 30B --min-group 5 --export most-cover > /dev/full'
+  expect_text err "padplan: the steps are incomplete: $full"
   expect_exit 3 sh -c '"$PROGRAM" --help > /dev/full'
+  expect_text err "padplan: the help is incomplete: $full"
   expect_exit 3 sh -c '"$PROGRAM" -h > /dev/full'
 fi
 

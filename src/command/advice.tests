@@ -53,6 +53,51 @@ test "says what would have to change if no plan is accepted" with scenarios {
   })
 }
 
+test "too few files and too large a header get near misses, and no advised option" with scenarios {
+  hopeless = """
+    least-waste (over ceiling, thin): 1,520 bytes of padding, 15 files without cover
+    From  Pad to  Files  Padding
+       0     250     15    1,520  thin
+    Larger sizes round up to a power of two.
+
+    most-cover (over ceiling, thin): 0 bytes of padding, 15 files without cover
+    From  Pad to  Files  Padding
+       0      90      3        0  thin
+      91     100      2        0  thin
+     101     120      4        0  thin
+     121     130      1        0  thin
+     131     200      2        0  thin
+     201     250      3        0  thin
+    Larger sizes round up to a power of two.
+
+    Tally:          15 files, 2,230 bytes
+    Headers:        4 bytes each, 60 in all
+    Ceiling:        59 bytes of padding and headers
+    Minimum group:  16 files
+
+    Plan         Steps  Smallest  Thin  Overhead     Share  Verdict
+    digits-1         2         6     2       518  23.2287%  over ceiling, thin
+    digits-2         4         1     4       358  16.0539%  over ceiling, thin
+    digits-3         6         1     6       230  10.3140%  over ceiling, thin
+    digits-4         6         1     6       134   6.0090%  over ceiling, thin
+    digits-5         6         1     6        90   4.0359%  over ceiling, thin
+    digits-6         6         1     6        68   3.0494%  over ceiling, thin
+    digits-7         6         1     6        60   2.6906%  over ceiling, thin
+    least-waste      1        15     1     1,580  70.8521%  over ceiling, thin
+    most-cover       6         1     6        60   2.6906%  over ceiling, thin
+
+    No plan is accepted.
+    The tally has only 15 files, which is less than the minimum group.
+    The headers alone are over this ceiling.
+
+    """
+
+  with_tool(() => {
+    expect run_command("sizes.csv --ceiling 59B --min-group 16 --header 4")
+      == CommandResult { exit_code: 1, stdout: hopeless }
+  })
+}
+
 test "the advised ceiling and group are for the cap that was given" with scenarios {
   with_tool(() => {
     expect_rejection(
@@ -137,12 +182,32 @@ test "advice of 1,000 or more is also printed in a form that the options accept"
 }
 
 test "advice can be followed even if its ceiling needs more than 64 bits" with scenarios {
+  advice = """
+    least-waste (over ceiling): 18,446,744,073,709,551,616 bytes of padding
+    From                     Pad to  Files                     Padding
+       0  4,611,686,018,427,387,904      5  18,446,744,073,709,551,616
+    Larger sizes round up to a power of two.
+
+    Tally:          5 files, 4,611,686,018,427,387,904 bytes
+    Headers:        0 bytes each, 0 in all
+    Ceiling:        0 bytes of padding and headers
+    Minimum group:  5 files
+
+    Plan         Steps  Smallest  Thin                    Overhead      Share  Verdict
+    digits-1         2         1     2                           0    0.0000%  thin
+    least-waste      1         5     0  18,446,744,073,709,551,616  400.0000%  over ceiling
+    most-cover       2         1     2                           0    0.0000%  thin
+
+    No plan is accepted.
+    Groups of 5 files need a ceiling of 18,446,744,073,709,551,616 bytes (--ceiling 18446744073709551616B).
+    This ceiling allows a minimum group of 1 file (--min-group 1).
+
+    """
+
   with_tool(() => {
     write_file("huge.csv", "size,count\n0,4\n4611686018427387904,1\n")
-    advice = run_command("huge.csv --min-group 5 --ceiling 0B").stdout
-    expect advice.contains(
-      "need a ceiling of 18,446,744,073,709,551,616 bytes (--ceiling 18446744073709551616B)."
-    )
+    expect run_command("huge.csv --ceiling 0B --min-group 5 --show least-waste")
+      == CommandResult { exit_code: 1, stdout: advice }
     expect run_command("huge.csv --min-group 5 --ceiling 18446744073709551616B").exit_code == 0
     expect run_command("huge.csv --min-group 5 --ceiling 18446744073709551615B").exit_code == 1
   })

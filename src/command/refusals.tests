@@ -143,6 +143,15 @@ test "a tally with a file that's over the upload limit before it's padded is ref
   })
 }
 
+test "a bad steps file is complained of before an oversized file" with scenarios {
+  range = "must be a whole number from 0 to 4611686018427387904"
+  with_tool(() => {
+    write_file("live.csv", "pad_to\n120\n1k\n")
+    expect run_command("sizes.csv {options} --upload-limit 253 --steps live.csv")
+      == refusal("the steps file: pad_to: {range}, on line 3")
+  })
+}
+
 test "an oversized file is found in any row and at any size, unless its count is 0" with scenarios {
   most = "4611686018427387904"
   command = "- --ceiling {most}B --min-group 1 --header {most} --upload-limit {most}"
