@@ -56,6 +56,21 @@ const not_accepted: u8 = 1
 const bad_input: u8 = 2
 const lost_output: u8 = 3
 
+// Prints one line on standard error, and returns the exit code.
+fn complain(code: u8, message: Str) -> u8 {
+  io.report(code, "padplan: {system.unquoted_line(message)}")
+}
+
+// Returns `code` if all of the text was written, and otherwise makes the complaint.
+fn write_output(text: Str, code: u8, complaint: Str) -> u8 {
+  claim before io.write_stdout(output) { output == text.bytes }
+  claim io.write_stdout called
+  claim result == if io.write_stdout returned _ { code } else { 3 }
+
+  io.write_stdout(text) catch e { return complain(lost_output, "{complaint}: {e}") }
+  code
+}
+
 type BadInput { message: Text }
 
 fn read_tally(path: Path?) -> Tally {
@@ -124,16 +139,11 @@ fn export_steps(candidate: Candidate) -> u8 {
 
   verdict = candidate.plan.verdict
   if not verdict.is_accepted() {
-    message = "{candidate.design} isn't accepted: {verdict.label()}"
-    return io.report(not_accepted, "padplan: {system.unquoted_line(message)}")
+    return complain(not_accepted, "{candidate.design} isn't accepted: {verdict.label()}")
   }
 
   :custom(boundaries) = candidate.plan.rounding.scale else panic("only custom plans are exported")
-  io.write_stdout(steps_file.render(boundaries)) catch e {
-    return io.report(lost_output, "padplan: the steps are incomplete: {e}")
-  }
-
-  0
+  write_output(steps_file.render(boundaries), 0, "the steps are incomplete")
 }
 
 fn print_help(lines: [LogLine]) -> u8 {
@@ -142,11 +152,7 @@ fn print_help(lines: [LogLine]) -> u8 {
   // The cli library says this of any option that takes a dash, but padplan only reads its files.
   help =
     lines.map(line => "{line}\n").join("").replace("standard input or output", "standard input")
-  io.write_stdout(help) catch e {
-    return io.report(lost_output, "padplan: the help is incomplete: {e}")
-  }
-
-  0
+  write_output(help, 0, "the help is incomplete")
 }
 
 fn main() -> u8 {
@@ -224,12 +230,10 @@ fn main() -> u8 {
     return if e.reason is :help { print_help(e.help) } else { cli.report(e) }
   }
 
-  tally = read_tally(options.tally.path()) catch e {
-    return io.report(bad_input, "padplan: {system.unquoted_line(e.message)}")
-  }
+  tally = read_tally(options.tally.path()) catch e { return complain(bad_input, e.message) }
 
   given = (if options.steps is some(file) { read_steps(file.path()) } else { none }) catch e {
-    return io.report(bad_input, "padplan: the steps file: {system.unquoted_line(e.message)}")
+    return complain(bad_input, "the steps file: {e.message}")
   }
 
   limits = Limits {
@@ -240,9 +244,7 @@ fn main() -> u8 {
     upload_limit: options.upload_limit,
   }
 
-  refuse_oversized_files(tally, limits) catch e {
-    return io.report(bad_input, "padplan: {system.unquoted_line(e.message)}")
-  }
+  refuse_oversized_files(tally, limits) catch e { return complain(bad_input, e.message) }
 
   if options.export is some(custom) { return export_steps(Candidate(custom.design, tally, limits)) }
 
@@ -253,9 +255,6 @@ fn main() -> u8 {
     options.show.map(design => Candidate(design, tally, limits, given))
   }
 
-  io.write_stdout(report.render(comparison, shown)) catch e {
-    return io.report(lost_output, "padplan: the report is incomplete: {e}")
-  }
-
-  if comparison.passes() { 0 } else { not_accepted }
+  code = if comparison.passes() { 0 } else { not_accepted }
+  write_output(report.render(comparison, shown), code, "the report is incomplete")
 }
