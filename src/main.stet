@@ -9,7 +9,7 @@ import ./limits { Ceiling, GroupSize, Limits, StepCap }
 import ./report
 import ./rounding { Boundaries }
 import ./steps_file
-import ./tally { FileSize, Problem, Tally }
+import ./tally { FileSize, Tally }
 
 // Plans the steps to which a messenger rounds attachment sizes upward.
 data Options {
@@ -73,40 +73,23 @@ fn write_output(text: Str, code: u8, complaint: Str) -> u8 {
 
 type BadInput { message: Text }
 
-fn read_tally(path: Path?) -> Tally {
-  // The whole input is parsed, and its tally is neither changed nor refused afterward.
-  claim before io.reader_or_stdin(path: opened) { opened == path }
-  claim before Tally.parse(source) {
-    any io.Reader.read_all(_, _) returned input { source.bytes == input }
-  }
-
-  claim succeeds == (Tally.parse returned _)
-  claim if succeeds {
-    any Tally.parse(_) returned parsed { result == parsed }
-  }
-
-  bytes = io.reader_or_stdin(path).read_all() catch e { fail BadInput { message: "{e}" } }
-  text = bytes.utf8() else fail BadInput { message: "the tally isn't UTF-8 text" }
-  Tally.parse(text) catch e {
-    fail BadInput { message: if e is Problem(problem) { problem.message } else { "{e}" } }
-  }
+BadInput is Shown {
+  fn text(self) -> Text { @message }
 }
 
-fn read_steps(path: Path?) -> Boundaries {
-  // The whole file is parsed, and its steps are neither changed nor refused afterward.
+// Reads standard input if there's no path. A complaint calls the file `subject`.
+fn read_text(path: Path?, subject: Str) -> Text {
   claim before io.reader_or_stdin(path: opened) { opened == path }
-  claim before steps_file.parse(source) {
-    any io.Reader.read_all(_, _) returned input { source.bytes == input }
-  }
-
-  claim succeeds == (steps_file.parse returned _)
   claim if succeeds {
-    any steps_file.parse(_) returned parsed { result == parsed }
+    any io.Reader.read_all(_, _) returned input { result.bytes == input }
   }
 
-  bytes = io.reader_or_stdin(path).read_all() catch e { fail BadInput { message: "{e}" } }
-  text = bytes.utf8() else fail BadInput { message: "it isn't UTF-8 text" }
-  steps_file.parse(text) catch e { fail BadInput { message: "{e}" } }
+  bytes = io.reader_or_stdin(path).read_all()
+  bytes.into_text() else fail BadInput { message: "{subject} isn't UTF-8 text" }
+}
+
+spec fn was_read_from(file: cli.FileOrDash, text: Str) -> Bool {
+  any read_text(path, _) returned whole { path == file.path() and text == whole }
 }
 
 // The server refuses such a file under any plan, and the highest step could only shrink it.
@@ -121,6 +104,62 @@ fn refuse_oversized_files(tally: Tally, limits: Limits) {
       message: "{file}, but --upload-limit only leaves room for {highest.with_commas()}",
     }
   }
+}
+
+data Inputs { tally: Tally, given: Boundaries?, limits: Limits }
+
+fn read_inputs(options: Options) -> Inputs {
+  // Only the files that the options name are read, and each is parsed whole.
+  claim before read_text(path, _) {
+    path == options.tally.path() or (options.steps is some(file) and path == file.path())
+  }
+
+  claim before Tally.parse(text) { was_read_from(options.tally, text) }
+  claim before steps_file.parse(text) { options.steps is some(file) and was_read_from(file, text) }
+
+  // What's parsed isn't changed afterward, and is only refused for an oversized file.
+  claim fails
+    == (read_text failed _
+      or Tally.parse failed _
+      or steps_file.parse failed _
+      or refuse_oversized_files failed _)
+  claim before refuse_oversized_files(tally, limits) {
+    limits == options.asks_for() and any Tally.parse(_) returned parsed { tally == parsed }
+  }
+
+  claim if succeeds {
+    result.limits == options.asks_for()
+      and result.limits.can_send(result.tally.entries)
+      and (result.given is none) == (options.steps is none)
+  }
+
+  claim if succeeds {
+    any Tally.parse(_) returned parsed { result.tally == parsed }
+  }
+
+  claim if succeeds and result.given is some(steps) {
+    any steps_file.parse(_) returned parsed { steps == parsed }
+  }
+
+  tally = Tally.parse(read_text(options.tally.path(), "the tally"))
+  given = if options.steps is some(file) {
+    steps_file.parse(read_text(file.path(), "it")) catch e {
+      fail BadInput { message: "the steps file: {e}" }
+    }
+  } else {
+    none
+  }
+
+  limits = Limits {
+    header: options.header,
+    ceiling: options.ceiling,
+    min_group: options.min_group,
+    max_steps: options.max_steps,
+    upload_limit: options.upload_limit,
+  }
+
+  refuse_oversized_files(tally, limits)
+  Inputs { tally, given, limits }
 }
 
 fn export_steps(candidate: Candidate) -> u8 {
@@ -156,30 +195,13 @@ fn print_help(lines: [LogLine]) -> u8 {
 }
 
 fn main() -> u8 {
-  // Input that isn't refused gets a report or an export, for the files and limits that were given.
-  claim cli.read<Options> failed _ or read_tally called
-  claim before read_tally(path) {
-    any cli.read<Options>(_, _, _, _, _) returned given { path == given.tally.path() }
+  // Input that isn't refused gets a report or an export, for the files and limits in the options.
+  claim cli.read<Options> failed _ or read_inputs called
+  claim before read_inputs(options) {
+    any cli.read<Options>(_, _, _, _, _) returned parsed { identical(options, parsed) }
   }
 
-  claim before read_steps(path) {
-    any cli.read<Options>(_, _, _, _, _) returned given {
-      given.steps is some(file) and path == file.path()
-    }
-  }
-
-  claim after read_tally(_) returned _ {
-    io.write_stdout called
-      or export_steps called
-      or read_steps failed _
-      or refuse_oversized_files failed _
-  }
-
-  claim before refuse_oversized_files(checked, against) {
-    (any read_tally(_) returned files { checked == files })
-      and any cli.read<Options>(_, _, _, _, _) returned given { against == given.asks_for() }
-  }
-
+  claim after read_inputs(_) returned _ { io.write_stdout called or export_steps called }
   claim before io.write_stdout(output) {
     (any report.render(_, _) returned text { output == text.bytes })
       or (any steps_file.render(_) returned text { output == text.bytes })
@@ -187,25 +209,18 @@ fn main() -> u8 {
   }
 
   claim before report.render(compared, _) {
-    (any read_tally(_) returned files { compared.tally == files })
-      and any cli.read<Options>(_, _, _, _, _) returned given {
-        compared.limits == given.asks_for()
-          and given.export is none
-          and if given.steps is none {
-            compared.given is none
-          } else {
-            any read_steps(_) returned steps { compared.has_given(steps) }
-          }
-      }
+    any read_inputs(options) returned inputs {
+      options.export is none
+        and compared.tally == inputs.tally
+        and compared.limits == inputs.limits
+        and compared.has_given(inputs.given)
+    }
   }
 
   claim before export_steps(candidate) {
-    any read_tally(_) returned files {
-      any cli.read<Options>(_, _, _, _, _) returned given {
-        given.export?.design == candidate.design
-          and candidate.is_right_for(files, given.asks_for())
-          and given.asks_for().can_send(files.entries)
-      }
+    any read_inputs(options) returned inputs {
+      options.export?.design == candidate.design
+        and candidate.is_right_for(inputs.tally, inputs.limits)
     }
   }
 
@@ -217,9 +232,7 @@ fn main() -> u8 {
   claim every export_steps(_) returned code { result == code }
   claim if io.write_stdout returned _ { result <= 1 }
   claim if io.write_stdout failed _ { result == 3 }
-  claim if read_tally failed _ or read_steps failed _ or refuse_oversized_files failed _ {
-    result == 2
-  }
+  claim if read_inputs failed _ { result == 2 }
 
   // Output that's lost any other way would exit with 101. The cli library only prints the help.
   claim never uses Console except [io.write_stdout, cli.read, cli.report]
@@ -230,21 +243,9 @@ fn main() -> u8 {
     return if e.reason is :help { print_help(e.help) } else { cli.report(e) }
   }
 
-  tally = read_tally(options.tally.path()) catch e { return complain(bad_input, e.message) }
-
-  given = (if options.steps is some(file) { read_steps(file.path()) } else { none }) catch e {
-    return complain(bad_input, "the steps file: {e.message}")
+  Inputs { tally, given, limits } = read_inputs(options) catch e {
+    return complain(bad_input, "{e}")
   }
-
-  limits = Limits {
-    header: options.header,
-    ceiling: options.ceiling,
-    min_group: options.min_group,
-    max_steps: options.max_steps,
-    upload_limit: options.upload_limit,
-  }
-
-  refuse_oversized_files(tally, limits) catch e { return complain(bad_input, e.message) }
 
   if options.export is some(custom) { return export_steps(Candidate(custom.design, tally, limits)) }
 

@@ -28,6 +28,10 @@ pub table Problem | message: Str {
   too_many_files  | "the counts add up to 2^63 or more"
 }
 
+pub Problem is Shown {
+  fn text(self) -> Text { @message }
+}
+
 // The rows may be in any order, repeat a size, or count no files.
 pub fn Tally.new(take rows: List<Entry>) -> Tally {
   claim if succeeds {
