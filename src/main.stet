@@ -58,13 +58,15 @@ const lost_output: u8 = 3
 
 // Prints one line on standard error, and returns the exit code.
 fn complain(code: u8, message: Str) -> u8 {
+  claim result == code
+
   io.report(code, "padplan: {system.unquoted_line(message)}")
 }
 
 // Returns `code` if all of the text was written, and otherwise makes the complaint.
 fn write_output(text: Str, code: u8, complaint: Str) -> u8 {
   claim before io.write_stdout(output) { output == text.bytes }
-  claim io.write_stdout called
+  claim io.write_stdout.calls.size == 1
   claim result == if io.write_stdout returned _ { code } else { 3 }
 
   io.write_stdout(text) catch e { return complain(lost_output, "{complaint}: {e}") }
@@ -185,43 +187,22 @@ fn export_steps(candidate: Candidate) -> u8 {
   write_output(steps_file.render(boundaries), 0, "the steps are incomplete")
 }
 
-fn print_help(lines: [LogLine]) -> u8 {
-  claim result == if io.write_stdout returned _ { 0 } else { 3 }
-
-  // The cli library says this of any option that takes a dash, but padplan only reads its files.
-  help =
-    lines.map(line => "{line}\n").join("").replace("standard input or output", "standard input")
-  write_output(help, 0, "the help is incomplete")
-}
-
-fn main() -> u8 {
+fn run(options: Options) -> u8 {
   // Input that isn't refused gets a report or an export, for the files and limits in the options.
-  claim cli.read<Options> failed _ or read_inputs called
-  claim before read_inputs(options) {
-    any cli.read<Options>(_, _, _, _, _) returned parsed { identical(options, parsed) }
-  }
-
+  claim read_inputs called
+  claim before read_inputs(passed) { identical(passed, options) }
   claim after read_inputs(_) returned _ { io.write_stdout called or export_steps called }
-  claim before io.write_stdout(output) {
-    (any report.render(_, _) returned text { output == text.bytes })
-      or (any steps_file.render(_) returned text { output == text.bytes })
-      or cli.read<Options> failed _  // This is the help.
-  }
-
   claim before report.render(compared, _) {
-    any read_inputs(options) returned inputs {
-      options.export is none
-        and compared.tally == inputs.tally
+    options.export is none and any read_inputs(_) returned inputs {
+      compared.tally == inputs.tally
         and compared.limits == inputs.limits
         and compared.has_given(inputs.given)
     }
   }
 
   claim before export_steps(candidate) {
-    any read_inputs(options) returned inputs {
-      options.export?.design == candidate.design
-        and candidate.is_right_for(inputs.tally, inputs.limits)
-    }
+    options.export?.design == candidate.design
+      and any read_inputs(_) returned inputs { candidate.is_right_for(inputs.tally, inputs.limits) }
   }
 
   // The exit code then says whether the given steps meet those limits, or else whether any could.
@@ -230,18 +211,7 @@ fn main() -> u8 {
   }
 
   claim every export_steps(_) returned code { result == code }
-  claim if io.write_stdout returned _ { result <= 1 }
-  claim if io.write_stdout failed _ { result == 3 }
   claim if read_inputs failed _ { result == 2 }
-
-  // Output that's lost any other way would exit with 101. The cli library only prints the help.
-  claim never uses Console except [io.write_stdout, cli.read, cli.report]
-  claim before cli.read<Options>(prints_help: prints) { not prints }
-  claim before cli.report(refusal) { refusal.reason is not :help }
-
-  options = cli.read<Options>("padplan", prints_help: false) catch e {
-    return if e.reason is :help { print_help(e.help) } else { cli.report(e) }
-  }
 
   Inputs { tally, given, limits } = read_inputs(options) catch e {
     return complain(bad_input, "{e}")
@@ -258,4 +228,49 @@ fn main() -> u8 {
 
   code = if comparison.passes() { 0 } else { not_accepted }
   write_output(report.render(comparison, shown), code, "the report is incomplete")
+}
+
+fn print_help(lines: [LogLine]) -> u8 {
+  claim io.write_stdout.calls.size == 1
+  claim result == if io.write_stdout returned _ { 0 } else { 3 }
+
+  // The cli library says this of any option that takes a dash, but padplan only reads its files.
+  help =
+    lines.map(line => "{line}\n").join("").replace("standard input or output", "standard input")
+  write_output(help, 0, "the help is incomplete")
+}
+
+fn main() -> u8 {
+  // Options that parse are run as they are, and that run does the whole job.
+  claim cli.read<Options> failed _ or run called
+  claim before run(options) {
+    any cli.read<Options>(_, _, _, _, _) returned parsed { identical(options, parsed) }
+  }
+
+  claim every run(_) returned code { result == code }
+  claim never uses read_inputs except [run]
+  claim never uses report.render except [run]
+  claim never uses export_steps except [run]
+
+  // The output is a report, an export or the help, and the exit code says whether it was lost.
+  claim before io.write_stdout(output) {
+    (any report.render(_, _) returned text { output == text.bytes })
+      or (any steps_file.render(_) returned text { output == text.bytes })
+      or cli.read<Options> failed _  // This is the help.
+  }
+
+  claim if io.write_stdout returned _ { result <= 1 }
+  claim if io.write_stdout failed _ { result == 3 }
+
+  // Output that's lost any other way would exit with 101, so there's no other way. The cli library
+  // could print the help by itself, and the last two claims stop it from doing so.
+  claim never uses Console except [io.write_stdout, cli.read, cli.report]
+  claim before cli.read<Options>(prints_help: prints) { not prints }
+  claim before cli.report(refusal) { refusal.reason is not :help }
+
+  options = cli.read<Options>("padplan", prints_help: false) catch e {
+    return if e.reason is :help { print_help(e.help) } else { cli.report(e) }
+  }
+
+  run(options)
 }
