@@ -10,12 +10,13 @@ import ./plan {
 import ./rounding { Boundaries, Digits, Rounding }
 import ./tally { Entry, Tally }
 
-// The two cheapest designs are chosen from the steps that are within the cap.
+// The custom designs are the two whose steps padplan searches for, within the cap. `given` isn't
+// one of them.
 pub type Design =
   | digits(Digits)
   | least_waste  // The cheapest custom steps that give the minimum group.
   | most_cover   // The cheapest custom steps that give the largest groups within the ceiling.
-  | given        // The custom steps that the volunteers supplied.
+  | given        // The steps that the volunteers supplied.
 
 pub Design is Shown, FromText {
   misfit = "must be digits-1 to digits-63, least-waste, most-cover or given"
@@ -63,15 +64,15 @@ pub data Candidate { design: Design, plan: Plan }
 pub spec fn Candidate.is_right_for(self, tally: Tally, limits: Limits) -> Bool {
   @plan.is_exact_for(tally.entries, limits) and match @design {
     :digits(digits) => @plan.rounding.scale == :leading_digits(digits)
-    :least_waste => @plan.rounding.scale is :custom(_)
+    :least_waste => @plan.rounding.scale is :listed(_)
       and is_cheapest_cover(
         tally.entries,
         @plan.rounding,
         min(limits.min_group, tally.files),
         limits.max_steps,
       )
-    :most_cover => @plan.rounding.scale is :custom(_) and has_most_cover(@plan, tally, limits)
-    :given => @plan.rounding.scale is :custom(_)
+    :most_cover => @plan.rounding.scale is :listed(_) and has_most_cover(@plan, tally, limits)
+    :given => @plan.rounding.scale is :listed(_)
   }
 }
 
@@ -90,13 +91,13 @@ fn cheapest_plan(tally: Tally, limits: Limits, group: GroupSize) -> Plan {
   proved require limits.can_send(tally.entries)
   claim result.is_exact_for(tally.entries, limits)
     and result == Plan(tally, result.rounding.scale, limits)
-  claim result.rounding.scale is :custom(_)
+  claim result.rounding.scale is :listed(_)
     and is_cheapest_cover(tally.entries, result.rounding, group, limits.max_steps)
   claim result.verdict.is_within_ceiling == is_within_reach(tally.entries, limits, group)
 
   boundaries = optimizer.cheapest_boundaries(tally, group, limits.max_steps)
   proof the_upload_limit_keeps_steps_cheapest(tally, limits, group, boundaries)
-  Plan(tally, :custom(boundaries), limits)
+  Plan(tally, :listed(boundaries), limits)
 }
 
 // Larger groups never cost less, so this can bisect. It's none if every plan within the cap is
@@ -122,7 +123,7 @@ pub fn Candidate.new(
   proved require limits.can_send(tally.entries)
   proved require design is not :given or given is not none
   claim if design is :given and given is some(steps) {
-    result.plan.rounding.scale == :custom(steps)
+    result.plan.rounding.scale == :listed(steps)
   }
 
   claim result.plan.verdict.is_accepted()
@@ -135,7 +136,7 @@ pub fn Candidate.new(
     :digits(digits) => Plan(tally, :leading_digits(digits), limits)
     :least_waste => cheapest_plan(tally, limits, min(limits.min_group, tally.files))
     :most_cover => cheapest_plan(tally, limits, largest_affordable_group(tally, limits) else 1)
-    :given => Plan(tally, :custom(given else panic("`given` needs its steps")), limits)
+    :given => Plan(tally, :listed(given else panic("`given` needs its steps")), limits)
   }
 
   Candidate { design, plan }
@@ -146,7 +147,7 @@ pub proof fn a_custom_plan_can_be_given_back(custom: CustomDesign, tally: Tally,
   require limits.can_send(tally.entries)
 
   spec plan = Candidate(custom.design, tally, limits).plan
-  claim plan.rounding.scale is :custom(steps)
+  claim plan.rounding.scale is :listed(steps)
     and Candidate(:given, tally, limits, steps).plan == plan
 }
 
@@ -215,10 +216,10 @@ pub fn Comparison.new(tally: Tally, limits: Limits, given: Boundaries? = none) -
 // The plan called `given` has just these steps, and there's no such plan if there are none.
 pub spec fn Comparison.has_given(self, steps: Boundaries?) -> Bool {
   candidate = @given else return steps is none
-  steps is some(boundaries) and candidate.plan.rounding.scale == :custom(boundaries)
+  steps is some(boundaries) and candidate.plan.rounding.scale == :listed(boundaries)
 }
 
-fn Comparison.custom(self) -> List<Candidate> {
+fn Comparison.custom_and_given(self) -> List<Candidate> {
   if @given is some(given) {
     [@least_waste, @most_cover, given]
   } else {
@@ -232,14 +233,14 @@ pub fn Comparison.all(self) -> List<Candidate> {
   claim every candidate in @by_digits { result.has(candidate) }
   claim if @given is some(given) { result.has(given) }
 
-  @by_digits + @custom()
+  @by_digits + @custom_and_given()
 }
 
-// The custom plans, and the plan with the most cover of those by digits that are within the
-// ceiling.
+// The plans whose tables are usually shown: the one with the fewest digits that's within the
+// ceiling, both custom plans, and any given one.
 pub fn Comparison.contenders(self) -> List<Candidate> {
   affordable = @by_digits.filter(candidate => candidate.plan.verdict.is_within_ceiling)
-  affordable.first_items(1) + @custom()
+  affordable.first_items(1) + @custom_and_given()
 }
 
 pub spec fn Comparison.can_meet_limits(self) -> Bool { can_be_met(@tally.entries, @limits) }

@@ -165,12 +165,12 @@ fn read_inputs(options: Options) -> Inputs {
 }
 
 fn export_steps(candidate: Candidate) -> u8 {
-  proved require candidate.plan.rounding.scale is :custom(_)
+  proved require candidate.plan.rounding.scale is :listed(_)
 
   // Only an accepted plan is printed, and with just its own steps.
   claim before io.write_stdout(output) {
     candidate.plan.verdict.is_accepted() and any steps_file.render(steps) returned text {
-      output == text.bytes and candidate.plan.rounding.scale == :custom(steps)
+      output == text.bytes and candidate.plan.rounding.scale == :listed(steps)
     }
   }
 
@@ -183,7 +183,7 @@ fn export_steps(candidate: Candidate) -> u8 {
     return complain(not_accepted, "{candidate.design} isn't accepted: {verdict.label()}")
   }
 
-  :custom(boundaries) = candidate.plan.rounding.scale else panic("only custom plans are exported")
+  :listed(boundaries) = candidate.plan.rounding.scale else panic("only custom plans are exported")
   write_output(steps_file.render(boundaries), 0, "the steps are incomplete")
 }
 

@@ -92,7 +92,7 @@ test "agrees with the plain search on long, uneven tallies" {
   tally = uneven_tally(each(0..100), 200, size_bits, count_bits)
   for min_group in [2, 30, 500, tally.files / 5, tally.files / 2] {
     limits = Limits { header: 0, ceiling: :bytes(0), min_group }
-    plan = Plan(tally, :custom(cheapest_boundaries(tally, min_group)), limits)
+    plan = Plan(tally, :listed(cheapest_boundaries(tally, min_group)), limits)
     expect plan.smallest_group >= min_group
     expect plan.padding == plain_best(tally.entries, min_group)?.padding
   }

@@ -6,7 +6,7 @@ import ./tally { max_size }
 
 fn three_steps(ceiling: Int, min_group: GroupSize, max_steps: StepCap? = none) -> Plan {
   limits = Limits { header: 4, ceiling: :bytes(ceiling), min_group, max_steps }
-  Plan(small_tally(), :custom([50, 100, 130, 250]), limits)
+  Plan(small_tally(), :listed([50, 100, 130, 250]), limits)
 }
 
 test "measures each step, and leaves out an empty one" {
@@ -36,7 +36,7 @@ test "only the steps that have files count against the cap, whose fault comes la
 
 test "the highest step is measured and judged like any other" {
   limits = Limits { header: 4, ceiling: :bytes(482), min_group: 6, max_steps: 2, upload_limit: 254 }
-  plan = Plan(small_tally(), :custom([128]), limits)
+  plan = Plan(small_tally(), :listed([128]), limits)
   expect fill_steps(small_tally(), plan.rounding)
     == [Step { size: 128, files: 9, padding: 202 }, Step { size: 250, files: 6, padding: 220 }]
   expect plan.overhead == 482 and plan.verdict.is_accepted()
@@ -50,7 +50,7 @@ test "agrees with padding one file at a time" (
   max_steps: SmallCap?,
   room: SmallSize?,
 ) {
-  scale = each(Scale.leading_digits(1), :leading_digits(3), :custom([0, 10, 45]))
+  scale = each(Scale.leading_digits(1), :leading_digits(3), :listed([0, 10, 45]))
   limits = Limits {
     header,
     ceiling: :percent(Percent.units(Int(percent) * 10_000)),
@@ -79,6 +79,6 @@ test "agrees with padding one file at a time" (
 test "the largest overhead is exact" {
   most = Int.max_value()
   limits = Limits { header: max_size, ceiling: :percent(100), min_group: most }
-  plan = Plan(tally_of([(0, most)]), :custom([max_size]), limits)
+  plan = Plan(tally_of([(0, most)]), :listed([max_size]), limits)
   expect plan.overhead == i128(max_size) * most * 2 and plan.verdict.label() == "over ceiling"
 }

@@ -133,11 +133,11 @@ fn rule_for_other_sizes(rounding: Rounding, last_row: FileSize) -> Text {
   match rounding.scale {
     :leading_digits(digits) =>
       "Other sizes also round up to {digits.with_noun("leading binary digit")}{ending}"
-    :custom(_) if rounding.largest_step_above(last_row) is some(largest) => {
+    :listed(_) if rounding.largest_step_above(last_row) is some(largest) => {
       beyond = "above {number(largest)} to a power of two"
       "Larger sizes round up to the next given step, or {beyond}{ending}"
     }
-    :custom(_) => "Larger sizes round up to a power of two{ending}"
+    :listed(_) => "Larger sizes round up to a power of two{ending}"
   }
 }
 

@@ -6,8 +6,8 @@ pub type Digits = Int where 1 <= it <= 63
 
 pub type Boundaries = List<FileSize> where every i in 1..it.size { it[i - 1] < it[i] }
 
-// A plan's own steps, before an upload limit cuts them short.
-pub type Scale = leading_digits(Digits) | custom(Boundaries)
+// A plan's own steps, before an upload limit cuts them short. Custom and given steps are listed.
+pub type Scale = leading_digits(Digits) | listed(Boundaries)
 
 pub data Rounding { scale: Scale, highest_step: FileSize? = none }
 
@@ -37,12 +37,12 @@ spec fn is_next_with_digits(step: FileSize, size: FileSize, digits: Digits) -> B
   }
 }
 
-// The lowest step that can hold this size. Above the last custom step, that's the next power of
+// The lowest step that can hold this size. Above the last listed step, that's the next power of
 // two.
 fn Scale.round_up(self, size: FileSize) -> FileSize {
   claim never panics
   claim result >= size
-  claim if self is :custom(boundaries) {
+  claim if self is :listed(boundaries) {
     every step in boundaries {
       if step >= size { boundaries.has(result) and result <= step }
     }
@@ -50,7 +50,7 @@ fn Scale.round_up(self, size: FileSize) -> FileSize {
 
   claim match self {
     :leading_digits(digits) => is_next_with_digits(result, size, digits)
-    :custom(boundaries) =>
+    :listed(boundaries) =>
       boundaries.any(step => step >= size) or is_next_with_digits(result, size, 1)
   } by {
     digits = if self is :leading_digits(kept) { kept } else { 1 }
@@ -63,7 +63,7 @@ fn Scale.round_up(self, size: FileSize) -> FileSize {
 
   match self {
     :leading_digits(digits) => keep_leading_digits(size, digits)
-    :custom(boundaries) => {
+    :listed(boundaries) => {
       boundaries.get(boundaries.partition_point(step => step < size))
         else keep_leading_digits(size, 1)
     }
@@ -95,17 +95,17 @@ pub fn Rounding.start_of(self, step: FileSize) -> FileSize {
   step.partition_point(size => @pad(size) < step)
 }
 
-// The largest custom step, if it's above the step `last`. It's none if `last` is the highest step,
+// The largest listed step, if it's above the step `last`. It's none if `last` is the highest step,
 // since nothing larger can be sent.
 pub fn Rounding.largest_step_above(self, last: FileSize) -> FileSize? {
   spec powers_of_two = Rounding { scale: :leading_digits(1), highest_step: @highest_step }
 
   claim if result is some(largest) {
-    @scale is :custom(boundaries) and boundaries.has(largest) and largest > last
+    @scale is :listed(boundaries) and boundaries.has(largest) and largest > last
   }
 
   // The powers of two take over above that step, or above `last` if there's none.
-  claim if @scale is :custom(_) {
+  claim if @scale is :listed(_) {
     every size: FileSize {
       if (result else last) < size <= (@highest_step else size) {
         @pad(size) == powers_of_two.pad(size)
@@ -113,7 +113,7 @@ pub fn Rounding.largest_step_above(self, last: FileSize) -> FileSize? {
     }
   }
 
-  :custom(boundaries) = @scale else return none
+  :listed(boundaries) = @scale else return none
   largest = try boundaries.last()
   if largest > last and @highest_step != last { largest } else { none }
 }

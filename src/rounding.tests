@@ -32,8 +32,8 @@ test "the largest sizes stay in range" {
   expect keep_leading_digits(max_size - 1, 62) == max_size - 1
 }
 
-test "custom steps, and powers of two above them" {
-  rounding = Rounding { scale: :custom([100, 130, 250]) }
+test "listed steps, and powers of two above them" {
+  rounding = Rounding { scale: :listed([100, 130, 250]) }
   sizes: List<FileSize> = [0, 100, 101, 130, 131, 250, 251, 257]
   expect sizes.map(size => rounding.pad(size)) == [100, 100, 130, 130, 250, 250, 256, 512]
 }
@@ -44,13 +44,13 @@ fn padded(scale: Scale, highest_step: FileSize, sizes: [FileSize]) -> List<FileS
 
 test "a size that would round past the highest step goes to that step" {
   expect padded(:leading_digits(1), 250, [0, 128, 129, 250]) == [0, 128, 250, 250]
-  expect padded(:custom([120, 1000]), 260, [120, 121, 260]) == [120, 260, 260]
-  expect padded(:custom([250]), 400, [250, 251, 257, 400]) == [250, 256, 400, 400]
-  expect padded(:custom([250]), 0, [0]) == [0]
+  expect padded(:listed([120, 1000]), 260, [120, 121, 260]) == [120, 260, 260]
+  expect padded(:listed([250]), 400, [250, 251, 257, 400]) == [250, 256, 400, 400]
+  expect padded(:listed([250]), 0, [0]) == [0]
 }
 
 test "a size that's already above the highest step is neither padded nor shrunk" {
-  scale = each(Scale.leading_digits(1), :custom([120]), :custom([1000]))
+  scale = each(Scale.leading_digits(1), :listed([120]), :listed([1000]))
   expect padded(scale, 250, [251, 300, max_size]) == [251, 300, max_size]
 }
 
@@ -59,7 +59,7 @@ test "a step starts just after the one below it" (
   digits: Digits,
   highest: FileSize,
 ) {
-  scale = each(Scale.leading_digits(digits), :custom([0, 5, 6, 100]))
+  scale = each(Scale.leading_digits(digits), :listed([0, 5, 6, 100]))
   rounding = Rounding { scale, highest_step: each(none, size, highest) }
   step = rounding.pad(size)
   start = rounding.start_of(step)

@@ -13,7 +13,7 @@ proof fn groups_of_one_are_free(tally: Tally) {
   }
 
   sizes: Boundaries = tally.entries.map(entry => entry.size)
-  exact = Rounding { scale: :custom(sizes) }
+  exact = Rounding { scale: :listed(sizes) }
   prove gives_cover(tally.entries, exact, 1) and padding_on(tally.entries, exact) == 0
 }
 
@@ -32,7 +32,7 @@ proof fn the_upload_limit_keeps_steps_cheapest(
   boundaries: Boundaries,
 ) {
   spec unlimited = optimizer.rounding_to(boundaries)
-  spec limited = Rounding { scale: :custom(boundaries), highest_step: limits.highest_step() }
+  spec limited = Rounding { scale: :listed(boundaries), highest_step: limits.highest_step() }
 
   require limits.can_send(tally.entries), boundaries.has(tally.largest_size())
   require is_cheapest_cover(tally.entries, unlimited, group, limits.max_steps)

@@ -2,7 +2,7 @@
 part of optimizer
 
 pub spec fn rounding_to(boundaries: Boundaries) -> Rounding {
-  Rounding { scale: :custom(boundaries) }
+  Rounding { scale: :listed(boundaries) }
 }
 
 spec fn files_before(tally: Tally, end: Int) -> Int {
