@@ -1,7 +1,7 @@
 // Puts a comparison into words and tables.
 import unicode
 import ./comparison { Candidate, Comparison }
-import ./limits { Limits, percent_text }
+import ./limits { Ceiling, GroupSize, Limits, StepCap, percent_text }
 import ./plan { fill_steps, header_bytes }
 import ./rounding { Rounding }
 import ./tally { FileSize, Tally }
@@ -60,6 +60,48 @@ fn comparison_table(tally: Tally, candidates: [Candidate]) -> Text {
   unicode.format_table(rows, [:left, :right, :right, :right, :right, :right])
 }
 
+// These spell the advised options, without commas, so that they can be copied into a command.
+fn ceiling_option(ceiling: Ceiling) -> Text {
+  claim if ceiling is :bytes(bytes) { result == "--ceiling {bytes}B" }
+
+  "--ceiling {ceiling}"
+}
+
+fn group_option(files: GroupSize) -> Text { "--min-group {files}" }
+
+fn cap_option(cap: StepCap) -> Text { "--max-steps {cap}" }
+
+fn ceiling_advice(comparison: Comparison) -> Text {
+  if comparison.lowest_ceiling() is some(bytes) {
+    group = file_count(comparison.limits.min_group)
+    option = "({ceiling_option(:bytes(bytes))})"
+    prove option == "(--ceiling {bytes}B)"  // The first claim of obstacles needs this.
+    "Groups of {group} need a ceiling of {byte_count(bytes)} {option}.\n"
+  } else {
+    all_files = file_count(comparison.tally.files)
+    "The tally has only {all_files}, which is less than the minimum group.\n"
+  }
+}
+
+fn group_advice(comparison: Comparison) -> Text {
+  if comparison.largest_min_group() is some(files) {
+    "This ceiling allows a minimum group of {file_count(files)} ({group_option(files)}).\n"
+  } else if comparison.limits.max_steps is some(cap) and comparison.are_headers_affordable() {
+    "No plan of at most {step_count(cap)} is within this ceiling.\n"
+  } else {
+    "The headers alone are over this ceiling.\n"
+  }
+}
+
+// This is empty unless raising the cap alone would get a plan accepted.
+fn cap_advice(comparison: Comparison) -> Text {
+  // With no cap there's none to raise, and lowest_cap would repeat a whole search to find that out.
+  if comparison.limits.max_steps is none { return "" }
+
+  cap = comparison.lowest_cap() else return ""
+  "These limits need {step_count(cap)} ({cap_option(cap)}).\n"
+}
+
 // Says why no plan is accepted, and what would have to change.
 fn obstacles(comparison: Comparison) -> Text {
   claim if comparison.lowest_ceiling() is some(bytes) { result.contains("(--ceiling {bytes}B)") }
@@ -71,27 +113,7 @@ fn obstacles(comparison: Comparison) -> Text {
     result.contains("(--max-steps {cap})")
   }
 
-  cost = if comparison.lowest_ceiling() is some(bytes) {
-    group = file_count(comparison.limits.min_group)
-    "Groups of {group} need a ceiling of {byte_count(bytes)} (--ceiling {bytes}B)."
-  } else {
-    all_files = file_count(comparison.tally.files)
-    "The tally has only {all_files}, which is less than the minimum group."
-  }
-
-  cover = if comparison.largest_min_group() is some(files) {
-    "This ceiling allows a minimum group of {file_count(files)} (--min-group {files})."
-  } else if comparison.limits.max_steps is some(cap) and comparison.are_headers_affordable() {
-    "No plan of at most {step_count(cap)} is within this ceiling."
-  } else {
-    "The headers alone are over this ceiling."
-  }
-
-  if comparison.limits.max_steps is not none and comparison.lowest_cap() is some(cap) {
-    return "{cost}\n{cover}\nThese limits need {step_count(cap)} (--max-steps {cap}).\n"
-  }
-
-  "{cost}\n{cover}\n"
+  ceiling_advice(comparison) + group_advice(comparison) + cap_advice(comparison)
 }
 
 fn conclusion(comparison: Comparison) -> Text {
@@ -110,10 +132,10 @@ fn conclusion(comparison: Comparison) -> Text {
 
 fn changed_options(limits: Limits, needed: Limits) -> List<Text> {
   var options = List<Text>()
-  if needed.ceiling != limits.ceiling { options.push("--ceiling {needed.ceiling}") }
-  if needed.min_group != limits.min_group { options.push("--min-group {needed.min_group}") }
+  if needed.ceiling != limits.ceiling { options.push(ceiling_option(needed.ceiling)) }
+  if needed.min_group != limits.min_group { options.push(group_option(needed.min_group)) }
   if needed.max_steps != limits.max_steps and needed.max_steps is some(cap) {
-    options.push("--max-steps {cap}")
+    options.push(cap_option(cap))
   }
 
   options
