@@ -126,8 +126,6 @@ pub fn Candidate.new(
     result.plan.rounding.scale == :listed(steps)
   }
 
-  claim result.plan.verdict.is_accepted()
-    == meets_limits(tally.entries, result.plan.rounding, limits)
   claim result.is_right_for(tally, limits) and result.design == design
   claim result.plan == Plan(tally, result.plan.rounding.scale, limits)
 

@@ -187,47 +187,60 @@ fn export_steps(candidate: Candidate) -> u8 {
   write_output(steps_file.render(boundaries), 0, "the steps are incomplete")
 }
 
-fn run(options: Options) -> u8 {
-  // Input that isn't refused gets a report or an export, for the files and limits in the options.
-  claim read_inputs called
-  claim before read_inputs(passed) { identical(passed, options) }
-  claim after read_inputs(_) returned _ { io.write_stdout called or export_steps called }
+fn print_report(inputs: Inputs, show: [Design]) -> u8 {
+  proved require inputs.limits.can_send(inputs.tally.entries)
+  proved require inputs.given is not none or not show.has(:given)
+
+  claim io.write_stdout.calls.size == 1
   claim before report.render(compared, _) {
-    options.export is none and any read_inputs(_) returned inputs {
-      compared.tally == inputs.tally
-        and compared.limits == inputs.limits
-        and compared.has_given(inputs.given)
-    }
+    compared.tally == inputs.tally
+      and compared.limits == inputs.limits
+      and compared.has_given(inputs.given)
   }
 
-  claim before export_steps(candidate) {
-    options.export?.design == candidate.design
-      and any read_inputs(_) returned inputs { candidate.is_right_for(inputs.tally, inputs.limits) }
-  }
-
-  // The exit code then says whether the given steps meet those limits, or else whether any could.
+  // The exit code says whether the given steps meet the limits, or else whether any could.
   claim every report.render(compared, _) returned _ {
     result == 3 or result == if compared.should_pass() { 0 } else { 1 }
   }
 
-  claim every export_steps(_) returned code { result == code }
-  claim if read_inputs failed _ { result == 2 }
-
-  Inputs { tally, given, limits } = read_inputs(options) catch e {
-    return complain(bad_input, "{e}")
-  }
-
-  if options.export is some(custom) { return export_steps(Candidate(custom.design, tally, limits)) }
-
+  Inputs { tally, given, limits } = inputs
   comparison = Comparison(tally, limits, given)
-  shown = if options.show.is_empty() {
+  shown = if show.is_empty() {
     comparison.contenders()
   } else {
-    options.show.map(design => Candidate(design, tally, limits, given))
+    show.map(design => Candidate(design, tally, limits, given))
   }
 
   code = if comparison.passes() { 0 } else { not_accepted }
   write_output(report.render(comparison, shown), code, "the report is incomplete")
+}
+
+fn run(options: Options) -> u8 {
+  // Input that isn't refused gets a report or an export, for the files and limits in the options.
+  claim read_inputs called
+  claim before read_inputs(passed) { identical(passed, options) }
+  claim after read_inputs(_) returned _ { print_report called or export_steps called }
+  claim before print_report(passed, _) {
+    options.export is none and any read_inputs(_) returned inputs { passed == inputs }
+  }
+
+  claim before export_steps(candidate) {
+    any read_inputs(_) returned inputs {
+      options.export?.design == candidate.design
+        and candidate.is_right_for(inputs.tally, inputs.limits)
+    }
+  }
+
+  claim every print_report(_, _) returned code { result == code }
+  claim every export_steps(_) returned code { result == code }
+  claim if read_inputs failed _ { result == 2 }
+
+  inputs = read_inputs(options) catch e { return complain(bad_input, "{e}") }
+  if options.export is some(custom) {
+    export_steps(Candidate(custom.design, inputs.tally, inputs.limits))
+  } else {
+    print_report(inputs, options.show)
+  }
 }
 
 fn print_help(lines: [LogLine]) -> u8 {
@@ -249,8 +262,9 @@ fn main() -> u8 {
 
   claim every run(_) returned code { result == code }
   claim never uses read_inputs except [run]
-  claim never uses report.render except [run]
   claim never uses export_steps except [run]
+  claim never uses print_report except [run]
+  claim never uses report.render except [print_report]
 
   // The output is a report, an export or the help, and the exit code says whether it was lost.
   claim before io.write_stdout(output) {

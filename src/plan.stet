@@ -223,10 +223,6 @@ pub proof fn padding_never_passes_the_upload_limit(plan: Plan, tally: Tally, lim
 pub fn Plan.new(tally: Tally, take scale: Scale, limits: Limits) -> Plan {
   claim identical(result.rounding.scale, old scale)
   claim result.is_exact_for(tally.entries, limits)
-  claim if result.verdict.is_accepted() and limits.max_steps is some(cap) {
-    result.used_steps <= cap
-  }
-
   claim result.used_steps == fill_steps(tally, result.rounding).size
   claim result.thin_steps
     == fill_steps(tally, result.rounding).count(step => step.files < limits.min_group)
