@@ -17,6 +17,8 @@
    one byte less, one file more or one step fewer in any of them, it isn't.
 
 ## Other rules
+A number that's outside its range below is refused.
+
 ### Files
 - A tally is UTF-8, and has exactly one `size` and one `count` column. Other columns are ignored,
   even if they share a name.

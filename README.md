@@ -1,36 +1,37 @@
 # padplan
 
-Designs the steps to which a messenger rounds attachment sizes upward, trading wasted bytes against
-how many files look alike in size.
+Encryption hides what's in an attachment, but not how long it is. Someone who watches a private
+messenger's traffic can often recognize a known file by its exact size. So the messenger *pads* each
+attachment: it adds filler bytes until the file reaches the next of a few fixed sizes. Each of those
+sizes is a *step*, and a choice of steps is a *plan*. The files that are padded to the same step form
+a *group*, and give each other cover, since their sizes no longer tell them apart.
 
-## Running it
+Fewer steps make larger groups, but waste more bandwidth. padplan helps the volunteers who run a
+messenger to choose. You tell it what sizes of file you expect, how much waste you can afford and how
+small a group may be, and it tells you which plans would do. It doesn't pad any files itself.
+
+## An example
+You start with a *tally*, which is a CSV file that says how many files there are of each size in
+bytes. This one is examples/sizes.csv, and it has three files of 90 bytes, two of 100, and so on:
+
+    size,count
+    90,3
+    100,2
+    120,4
+    130,1
+    200,2
+    250,3
+
+From the top of this project, build padplan, which writes the program tmp/main:
 
     stet build
+
+Now ask for groups of at least 3 files, where each file is sent with a header of 4 bytes. Padding and
+headers together are the *overhead*, and the *ceiling* on that here is 20% of the files' own bytes:
+
     tmp/main examples/sizes.csv --ceiling 20% --min-group 3 --header 4
 
-The tally is a CSV file with the columns `size` (in bytes) and `count`, or `-` for standard input.
-
-| Option | Meaning |
-|-|-|
-| `--ceiling` | The most overhead, which is padding plus headers, on the whole tally: a percentage of its original bytes (`12.5%`), or bytes (`4096B`) |
-| `--min-group` | The fewest files that give each other cover. A step that has some files, but fewer than this, is *thin* |
-| `--max-steps` | The most steps that a plan may have, counting those that have files. The default is no cap |
-| `--header` | The bytes that are sent with each file after it's padded. The default is 0 |
-| `--upload-limit` | The most bytes that a padded file and its header may come to. The default is no limit |
-| `--show` | A plan whose boundary table to print, in place of the usual ones. It can be repeated |
-| `--export` | `least-waste` or `most-cover`, whose steps to print as CSV in place of the report |
-| `--steps` | A CSV file with the column `pad_to`, or `-` for standard input, whose steps to judge as the plan `given` |
-
-| Plan | Its steps |
-|-|-|
-| `digits-N` | The numbers whose binary digits are all 0 after the first N. `digits-1` is the powers of two |
-| `least-waste` | The custom steps that give the minimum group for the least padding |
-| `most-cover` | The custom steps whose smallest group is as large as the ceiling allows |
-| `given` | Those in the `--steps` file |
-
-`least-waste` and `most-cover` are chosen from the plans that are within the cap. A plan is
-*accepted* if it's within the ceiling and the cap, and has no thin step. That's a statement about the
-tally, and real traffic may fill the steps differently. The command above prints:
+It prints this report:
 
     digits-2 (thin): 298 bytes of padding, 1 file without cover
     From  Pad to  Files  Padding
@@ -67,12 +68,60 @@ tally, and real traffic may fill the steps differently. The command above prints
 
     Accepted: least-waste, most-cover
 
+### Reading the report
+Start with the last line, which names the plans that you could use. A plan is *accepted* if it's
+within the ceiling and any cap that you put on its steps, and has no thin step. A step is *thin* if
+it has some files, but fewer than the minimum group. That's a statement about the tally, and real
+traffic may fill the steps differently.
+
+The table above that line compares the plans. For each, it gives the number of steps that have files,
+the smallest group, the number of thin steps, and the overhead, in bytes and as a share of the files'
+own bytes. Here you could choose `least-waste`, which costs only 160 bytes, or `most-cover`, which
+costs 410 but puts every file in a group of at least 6. These are the kinds of plan:
+
+| Plan | Its steps |
+|-|-|
+| `digits-N` | The numbers whose binary digits are all 0 after the first N. `digits-1` is the powers of two |
+| `least-waste` | The custom steps that give the minimum group for the least padding |
+| `most-cover` | The custom steps whose smallest group is as large as the ceiling allows |
+| `given` | Your own, if you supply them with `--steps` |
+
+`least-waste` and `most-cover` are the *custom* plans, whose steps padplan fits to your tally, within
+any cap. A size that's above the last custom or given step goes to the next power of two.
+
+The report opens with a *boundary table* for each of the main plans, which has a row for each step
+that has files. The first row under `least-waste` says that sizes from 0 to 100 bytes are padded to
+100, that 5 of your files are among them, and that padding those adds 30 bytes in all. The sentence
+under each table says how larger sizes are padded.
+
+If no plan is accepted, the report says what would have to change, with an option that can be copied,
+such as `--ceiling 230B` or `--max-steps 3`.
+
+## Options and exit codes
+Name the tally first, or give `-` to read it from standard input. You always need `--ceiling` and
+`--min-group`.
+
+| Option | Meaning |
+|-|-|
+| `--ceiling` | The most overhead, which is padding plus headers, on the whole tally: a percentage of its original bytes (`12.5%`), or bytes (`4096B`) |
+| `--min-group` | The fewest files that give each other cover |
+| `--max-steps` | The *cap*, which is the most steps that a plan may have, counting those that have files. The default is no cap |
+| `--header` | The bytes that are sent with each file after it's padded. The default is 0 |
+| `--upload-limit` | The most bytes that a padded file and its header may come to. The default is no limit |
+| `--show` | A plan whose boundary table to print, in place of the usual ones. It can be repeated |
+| `--export` | `least-waste` or `most-cover`, whose steps to print as CSV in place of the report |
+| `--steps` | A CSV file with the column `pad_to`, or `-` for standard input, whose steps to judge as the plan `given` |
+
 The exit code is 0 if a plan is accepted, 1 if none is, 2 for a bad option or file, and 3 if the
-output couldn't be written. If none is accepted, the report says what would have to change, with an
-option that can be copied, such as `--ceiling 230B` or `--max-steps 3`.
+output couldn't be written.
+
+**padplan can't tell that a file was cut short inside its last number.** A last line with no newline
+is read as whole, in a tally and in a steps file. So if a copy stops partway through a final `250`,
+padplan reads `25`, and gives no warning.
 
 ## Cap, export, check
-Many steps fit one tally so closely that the next leaves some of them thin. So first cap them:
+Many steps fit one tally so closely that the next leaves some of them thin. So first cap them.
+These commands are for sh or bash:
 
     limits="--ceiling 20% --min-group 3 --header 4 --max-steps 3"
     tmp/main examples/sizes.csv $limits
@@ -149,7 +198,23 @@ The highest step is listed and judged like any other if it has files, but `--exp
 A limit that's less than the header is refused with exit code 2. So is a tally with a file that's
 above the highest step before it's padded, since no plan could get that file sent.
 
-## What's proved
+**An export doesn't carry the upload limit.** Give the limit to the messenger separately, and pass
+`--upload-limit` again to any later check with `--steps`. A check that isn't told the limit can
+accept steps that pad files past it.
+
+## What's proved and what's only tested
+Something that's *proved* has been checked by Stet's prover for every possible input. Something
+that's *tested* has been tried on many inputs, and could still be wrong on another.
+
+It's proved that padding never shrinks a file or takes it past your upload limit, and that padding it
+again changes nothing. It's proved that a plan is accepted exactly when it meets your limits on your
+tally, and that if any steps could meet them, padplan finds some. The overhead, the groups and the
+advised limits that it works out are proved to be exact.
+
+Reading your files and options, printing most of the report, writing an export and padplan's speed
+are only tested. Nothing here can show that your real traffic will be like your tally.
+
+### What's proved
 These hold for every tally and all limits, in any run that doesn't crash or run out of memory. The
 proofs start once the CSV and the options are parsed. They end at the numbers behind the report, and
 of its text, they cover only the `Accepted:` line, the options that are advised if no plan is
@@ -202,7 +267,7 @@ accepted, and whether there's a line of advice for the given steps.
 
 `stet prove --list-claims` lists the claims, and most of their lemmas are in src/proofs/.
 
-## What's only tested
+### What's only tested
 - Parsing the CSV and the options, which of them are refused as malformed or as clashing, and the
   exit code for a bad option.
 - That each figure, verdict and plan name is printed in its place, and the figures that aren't listed
@@ -215,6 +280,7 @@ accepted, and whether there's a line of advice for the given steps.
 - That the upload limit and the highest step are printed right.
 - The text of an export, and that it's read back as the same rows. test/readme.py runs the export
   that's shown above, and checks that the steps in use survive one that fails.
+- That the first example above prints what's shown, which test/readme.py also checks.
 - That a custom plan has no step without files. An export relies on this to have no more rows than
   the cap, and none above the highest step.
 - Which of several equally cheap plans is chosen, and that an upload limit doesn't change the choice.
@@ -228,3 +294,6 @@ accepted, and whether there's a line of advice for the given steps.
 As a check on the claims themselves, the custom plans are compared with an exhaustive search at
 sizes up to 2^62 and counts up to 2^60, with both kinds of ceiling, with and without a cap. On
 longer tallies they're compared with plain searches, at every cap.
+
+Each module's tests are beside it in src/. Those that run the whole command are in src/main.tests and
+src/command/, which has a file for each subject.
